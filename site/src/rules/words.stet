@@ -1,0 +1,47 @@
+// The built-in word book. The player's words, the maps and the best takings all go by this one.
+
+// The book was written to cover what can be made from these, so a new one needs its words added.
+pub const starting_words: List<Text> = [
+  "gradients", "merchants", "streaming", "coastline", "plastered", "garnished",
+  "carthorse", "particles", "tradesmen", "startling", "creations", "casserole",
+  "spreading", "chandlers", "clarinets", "pedalling", "shortages", "roadsides",
+]
+
+const everyday_text: Str = embed "words/everyday.txt"
+const uncommon_text: Str = embed "words/uncommon.txt"
+
+const everyday_words = by_letters(everyday_text)
+const all_words = by_letters(everyday_text + uncommon_text)
+
+fn by_letters(text: Str) -> Map<List<u8>, List<Text>> {
+  var groups = Map<List<u8>, List<Text>>()
+  for word in text.words() { groups.get_or_insert(letters_of(word), []).push(word) }
+  groups
+}
+
+// A word's letters in alphabetical order, which it shares with its anagrams.
+pub fn letters_of(word: Str) -> List<u8> { word.bytes.sorted() }
+
+// The words that use exactly these letters, which must be in order. Everyday words come first.
+pub fn spelled_by(letters: [u8]) -> List<Text> { all_words.get(letters) else [] }
+
+pub fn can_spell(letters: [u8]) -> Bool { all_words.has(letters) }
+
+pub fn can_spell_everyday_word(letters: [u8]) -> Bool { everyday_words.has(letters) }
+
+pub fn is_word(word: Str) -> Bool {
+  // The planner only asks whether letters can spell something, so it never overlooks a word.
+  claim if result { can_spell(letters_of(word)) }
+
+  spelled_by(letters_of(word)).has(word)
+}
+
+// What's left when one onion with this letter is taken off, or none if there's no such onion.
+pub fn without(letters: [u8], letter: u8) -> List<u8>? {
+  claim (result is none) == not letters.has(letter)
+  claim if result is some(rest) { is_permutation(rest + [letter], letters) }
+
+  var rest = letters.list()
+  _ = rest.remove(try letters.find(letter))
+  rest
+}

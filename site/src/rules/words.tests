@@ -1,0 +1,30 @@
+expect is_word("onset") and is_word("a") and is_word("tisane")
+expect not is_word("") and not is_word("t") and not is_word("tsone")
+expect spelled_by(letters_of("tea")) == ["ate", "eat", "tea", "eta"]
+expect can_spell(letters_of("nae")) and not can_spell_everyday_word(letters_of("nae"))
+expect without("aeel", 'e') == some(letters_of("ale"))
+expect without("aeel", 't') is none
+
+fn listed_words() -> List<Text> {
+  (everyday_text + uncommon_text).words().list().map(word => Text(word))
+}
+
+test "every listed word is accepted, and is listed once" {
+  listed = listed_words()
+  expect listed.all(word => is_word(word))
+  expect Set.of(listed).size == listed.size
+}
+
+test "every listed word can be made from a starting word" {
+  for word in listed_words() {
+    expect starting_words.any(start => {
+      word.bytes.all(
+        letter => word.bytes.count(b => b == letter) <= start.bytes.count(b => b == letter)
+      )
+    })
+  }
+}
+
+test "every starting word is a word of nine letters" {
+  expect starting_words.all(word => word.size == 9 and is_word(word))
+}
