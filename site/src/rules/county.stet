@@ -1,0 +1,20 @@
+// A county is one map: its places, the roads between them and what each village buys.
+
+// A place is known by its index in the county. The round starts and ends at the first.
+pub const home = 0
+
+pub type Pence = Int where 1 <= it <= 9
+
+pub data Offer { letter: u8, price: Pence }
+
+pub data Place { name: Text, roads: List<Int>, offers: List<Offer> = [] }
+
+pub data County { starting_word: Text, places: List<Place> }
+
+pub fn County.roads_from(self, place: Int) -> [Int] {
+  if @places.get(place) is some(found) { found.roads } else { [] }
+}
+
+pub fn County.offers_at(self, place: Int) -> [Offer] {
+  if @places.get(place) is some(found) { found.offers } else { [] }
+}
