@@ -59,7 +59,10 @@ pub fn best_round(county: County) -> Round? {
 
   prove every other: Round {
     if other.is_home and identical(other.county, county) { other.takings() <= takings_of(plan) }
-  } by { rest_leads_home(other, 0) }
+  } by {
+    rest_leads_home(other, 0)
+  }
+
   round.ride_home()
   if round.is_home { round } else { none }
 }
@@ -74,6 +77,7 @@ pub spec fn is_unbeatable(best: Round) -> Bool {
 proof fn rest_leads_home(round: Round, night: Int) {
   require round.is_home and 0 <= night <= round.stops.size
   decreases round.stops.size - night
+
   spec from = position_after(round.county, round.stops[..night])
   claim leads_home(round.county, from, round.stops[night..].map(stop => stop.sale))
 

@@ -1,0 +1,50 @@
+// A plain model of the game, which shares only the word book with the rules and the planner. It
+// lists the takings and the onions left for every way of getting home.
+fn endings(county: County, route: [Int], letters: [u8], takings: Int) -> List<(Int, Int)> {
+  var found = List<(Int, Int)>()
+  for next in county.places[route.last() else 0].roads {
+    if next == 0 { found.push((takings, letters.size)) }
+    if next == 0 or route.has(next) { continue }
+    for offer in county.places[next].offers {
+      at = letters.find(offer.letter) else continue
+      rest = letters[..at] + letters[at + 1..]
+      if words.spelled_by(rest.sorted()).is_empty() { continue }
+      found.append(endings(county, route + [next], rest, takings + offer.price))
+    }
+  }
+
+  found
+}
+
+fn reachable_places(county: County) -> Int {
+  var reached = Set.of([home])
+  for _ in county.places {
+    for index, place in county.places {
+      if place.roads.any(other => reached.has(other)) { reached.add(index) }
+    }
+  }
+
+  reached.size
+}
+
+test "every map is well made, and the model agrees about its best takings" {
+  set_time_limit(120s)
+  for number in 1..=map_count {
+    best = puzzle(number).best
+    county = best.county
+    expect county.starting_word.size == 9 and best.stops.size == 8
+    expect reachable_places(county) == 14
+    expect Set.of(county.places.map(place => place.name)).size == 14
+    for index, place in county.places {
+      expect place.roads.all(other => county.places[other].roads.has(index))
+      expect Set.of(place.offers.map(offer => offer.letter)).size
+        == if index == home { 0 } else { 3 }
+    }
+
+    ways_home = endings(county, [], county.starting_word.bytes, 0)
+    expect ways_home.map(way => way.0).max() == best.takings()
+
+    // There's always a worse complete round too, so that the choice of sales matters.
+    expect ways_home.any(way => way.1 == 1 and way.0 < best.takings())
+  }
+}
