@@ -20,6 +20,7 @@ main {
   box-shadow: 0 2px 10px rgb(80 55 20 / 0.1);
 }
 
+.play { grid-area: play }
 .atlas { grid-area: atlas; position: sticky; top: 12px }
 
 @media (max-width: 860px) {

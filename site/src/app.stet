@@ -1,5 +1,6 @@
 import ./game
 import ./views/county_map { CountyMap }
+import ./views/handlebars { Handlebars }
 
 view Page() {
   <div class="page light">
@@ -12,6 +13,7 @@ view Page() {
       <span>"Map {game.number}"</span>
     </header>
     <main>
+      <div class="sheet play"><Handlebars/></div>
       <div class="sheet atlas"><CountyMap/></div>
     </main>
   </div>

@@ -1,4 +1,6 @@
 // Helpers for the page tests, which mostly play map 8. Its onions spell PARTICLES.
-import test_tabs { BrowserTab, open_tab }
+import test_tabs { BrowserTab, css, open_tab }
 
 pub fn open_map_8() -> BrowserTab { open_tab("/?map=8") }
+
+pub fn onions(tab: BrowserTab) -> Text { tab.texts(css(".onions text")).join("") }
