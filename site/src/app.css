@@ -23,6 +23,11 @@ main {
 .play { grid-area: play }
 .atlas { grid-area: atlas; position: sticky; top: 12px }
 
+.turn { display: grid; gap: 6px; padding: 12px 16px 10px; outline: none; --gap: 6px }
+.turn :global(h2) { margin: 0; color: var(--navy); font-size: 1.3rem }
+.turn :global(p) { margin: 0 }
+.remark { color: var(--copper); font-weight: 700 }
+
 @media (max-width: 860px) {
   .page { padding: 10px 8px 24px }
   h1 { font-size: 1.4rem }

@@ -1,6 +1,8 @@
 import ./game
 import ./views/county_map { CountyMap }
+import ./views/day { Day }
 import ./views/handlebars { Handlebars }
+import ./views/night { Night }
 
 view Page() {
   <div class="page light">
@@ -13,8 +15,18 @@ view Page() {
       <span>"Map {game.number}"</span>
     </header>
     <main>
-      <div class="sheet play"><Handlebars/></div>
+      <div class="sheet play">
+        <Handlebars/>
+        <Turn/>
+      </div>
       <div class="sheet atlas"><CountyMap/></div>
     </main>
   </div>
+}
+
+view Turn() {
+  <section class="turn" aria-label="Your turn" tabindex="-1">
+    if game.evening is some(evening) { <Night evening={evening}/> } else { <Day/> }
+    <p class="remark" role="status">{game.remark}</p>
+  </section>
 }

@@ -2,13 +2,27 @@
 import locale
 import router
 import ./rules/almanac { MapNumber }
-import ./rules/round { Round }
+import ./rules/hanging { Hanging }
+import ./rules/position { Sale }
+import ./rules/round { Round, Stop }
+import ./wording { capital }
+
+// A sale isn't part of the round until the onions that it leaves have been hung in a word.
+pub data Evening { sale: Sale, hanging: Hanging }
 
 pub var number = linked_number() else todays_number()
+pub var evening: Evening? = none
+
+// The answer to the player's last move, if it needed one.
+pub var remark = ""
+
+// Letters that the player has tried to sell today, and found to leave no word.
+pub var fruitless: List<u8> = []
 
 pub live puzzle = almanac.puzzle(@number)
 pub live county = @puzzle.best.county
-pub live round = Round(@county)
+pub var round = Round(@county)
+pub live position = @round.position()
 
 pub fn todays_number() -> MapNumber {
   MapNumber.of(locale.local_date(Clock.now())?.day_of_year() else 1) else 1
@@ -17,4 +31,69 @@ pub fn todays_number() -> MapNumber {
 fn linked_number() -> MapNumber? {
   text = try router.query("map")
   MapNumber.of(try text.to_int())
+}
+
+fn begin_day() {
+  @evening = none
+  @remark = ""
+  @fruitless = []
+}
+
+// Whether a sale leaves a word is for the player to find out, so it isn't given away here.
+pub fn can_try(sale: Sale) -> Bool {
+  @evening is none
+    and not @round.is_home
+    and @position.can_offer(@county, sale)
+    and not @fruitless.has(sale.offer.letter)
+}
+
+pub fn sell(sale: Sale) {
+  if not can_try(sale) { return }
+  letter = sale.offer.letter
+  if @position.after(@county, sale) is none {
+    @fruitless.push(letter)
+    @remark = "Without that {capital(letter)}, the rest spell nothing in the word book."
+    return
+  }
+
+  var hanging = Hanging(@round.word())
+  hanging.take_off(letter)
+  @evening = Evening { sale, hanging }
+  @remark = ""
+}
+
+pub fn cancel_sale() {
+  @evening = none
+  @remark = ""
+}
+
+pub fn toggle_onion(id: Int) {
+  if edit @evening is some(evening) { evening.hanging.toggle(id) }
+  @remark = ""
+}
+
+pub fn move_onion(id: Int, to: Size) {
+  if edit @evening is some(evening) { evening.hanging.move(id, to) }
+  @remark = ""
+}
+
+pub fn shuffle_onions() {
+  tonight = copy @evening else return
+  for at, onion in tonight.hanging.onions { move_onion(onion.id, Random.below(at + 1)) }
+}
+
+pub fn write_word() {
+  tonight = @evening else return
+  stop = Stop { sale: tonight.sale, word: tonight.hanging.word() }
+  @round.stop_at(stop) catch :not_a_word {
+    @remark = "{stop.word.upper_ascii()} isn’t in the word book."
+    return
+  }
+
+  begin_day()
+}
+
+pub fn turn_back() {
+  @round.turn_back()
+  begin_day()
 }

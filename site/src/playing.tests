@@ -4,3 +4,9 @@ import test_tabs { BrowserTab, css, open_tab }
 pub fn open_map_8() -> BrowserTab { open_tab("/?map=8") }
 
 pub fn onions(tab: BrowserTab) -> Text { tab.texts(css(".onions text")).join("") }
+
+pub fn heading(tab: BrowserTab) -> Text { tab.texts(css(".turn h2")).join("") }
+
+pub fn prompt(tab: BrowserTab) -> Text { tab.texts(css(".prompt")).join("") }
+
+pub fn remark(tab: BrowserTab) -> Text { tab.texts(css(".remark")).join("") }

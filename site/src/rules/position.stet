@@ -45,3 +45,9 @@ pub fn Position.nearby_sales(self, county: County) -> List<Sale> {
 pub fn Position.is_next_to_home(self, county: County) -> Bool {
   county.roads_from(@place).has(home)
 }
+
+pub fn Position.can_sell_more(self, county: County) -> Bool {
+  claim result == any sale: Sale { @after(county, sale) is not none }
+
+  @nearby_sales(county).any(sale => @after(county, sale) is not none)
+}

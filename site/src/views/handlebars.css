@@ -12,7 +12,33 @@
   padding: 0;
 }
 
-.hook { display: block; width: 10cqw; transition: opacity 0.2s, translate 0.2s }
+/* A sortable row's handle is the knot that the onion hangs by. */
+.onions :global(.sortable-row) {
+  position: relative;
+  padding: 0;
+  border: 0;
+  background: none;
+  box-shadow: none;
+  cursor: pointer;
+}
+
+.onions :global(.sortable-handle) {
+  position: absolute;
+  z-index: 1;
+  inset: -8% 0 auto;
+  width: 100%;
+  height: 34%;
+  min-width: 0;
+  min-height: 0;
+  margin: 0;
+  background: none;
+  color: transparent;
+  outline-color: var(--gold);
+}
+
+.hook { display: block; width: 10cqw; transition: filter 0.2s, translate 0.2s }
+.waiting { filter: brightness(0.74) saturate(0.6); translate: 1cqw 0 }
+.glowing { filter: drop-shadow(0 0 7px #ffe18a) }
 
 .bulb {
   display: block;

@@ -1,17 +1,54 @@
+import extra/sortable { Sortable }
 import ../game
 import ../rules/hanging { Hanging }
+import ../rules/words
 import ../wording { capital }
-import ./portrait { Portrait }
+import ./portrait { Mood, Portrait }
 
 pub view Handlebars() {
   <div class="handlebars">
-    <Portrait is_night={false} mood={:content}/>
-    <div class="onions" role="img" aria-label="The onions spell {game.round.word()}">
-      for onion in Hanging(game.round.word()).onions {
-        <div class="hook"><Bulb letter={onion.letter}/></div>
-      }
-    </div>
+    <Portrait is_night={game.evening is not none} mood={mood()}/>
+    if game.evening is some(evening) {
+      <LooseOnions hanging={evening.hanging}/>
+    } else {
+      <div class="onions" role="img" aria-label="The onions spell {game.round.word()}">
+        for onion in Hanging(game.round.word()).onions {
+          <div class="hook"><Bulb letter={onion.letter}/></div>
+        }
+      </div>
+    }
   </div>
+}
+
+fn mood() -> Mood {
+  if game.evening is some(evening) {
+    return if words.is_word(evening.hanging.word()) { :delighted } else { :thinking }
+  }
+
+  :content
+}
+
+view LooseOnions(hanging: Hanging) {
+  <Sortable
+    class="onions"
+    label="Onions"
+    flow={:across}
+    items={hanging.onions}
+    id={onion => onion.id}
+    name={onion => capital(onion.letter)}
+    on.move={game.move_onion(value.id, value.to.index)}
+  >
+    view row(onion) {
+      <div
+        class="hook"
+        class.waiting={hanging.picked > 0 and not hanging.is_picked(onion.id)}
+        class.glowing={words.is_word(hanging.word())}
+        on.click={game.toggle_onion(onion.id)}
+      >
+        <Bulb letter={onion.letter}/>
+      </div>
+    }
+  </Sortable>
 }
 
 // An onion's color goes by its letter, so that it keeps it from one night to the next.

@@ -1,0 +1,33 @@
+// At night, the player hangs the onions that are left in a word.
+import icons { Icon }
+import ../game { Evening }
+import ../rules/words
+import ../wording { capital }
+
+pub view Night(evening: Evening) {
+  live offer = evening.sale.offer
+  live choices = words.spelled_by(words.letters_of(evening.hanging.word()))
+
+  <h2>"Night {game.round.stops.size + 1} at {game.county.places[evening.sale.village].name}"</h2>
+  <p class="prompt">
+    "The {capital(@offer.letter)} fetched {@offer.price}p. "
+    if evening.hanging.onions.size == 1 {
+      "The last onion is a word by itself."
+    } else {
+      "The rest make {@choices.size.with_noun("word", "words")}. Tap the onions in order, or drag them."
+    }
+  </p>
+  <div class="row">
+    <button id="write" class="primary" autofocus on.click={game.write_word()}>
+      <Icon name={icons.pen_line}/>"Write it in the diary"
+    </button>
+  </div>
+  <div class="row">
+    <button class="ghost" on.click={game.cancel_sale()}>
+      <Icon name={icons.undo_2}/>"Undo the sale"
+    </button>
+    <button class="ghost" on.click={game.shuffle_onions()}>
+      <Icon name={icons.shuffle}/>"Shuffle"
+    </button>
+  </div>
+}

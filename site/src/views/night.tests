@@ -1,0 +1,49 @@
+import test_tabs { BrowserTab, css }
+import ../playing { heading, onions, open_map_8, prompt, remark }
+
+with test_tabs
+
+// Leaves ARTILES on the handlebars.
+fn second_night() -> BrowserTab {
+  tab = open_map_8()
+  tab.click("Sell P at Gravy Hill for 4p")
+  tab.click("Write it in the diary")
+  tab.click("Sell C at Stockpot for 9p")
+  tab
+}
+
+fn onion(letter: Str) -> Text { css(".hook", text: letter) }
+
+test "the bicycle doesn't move on until the onions spell a word" {
+  tab = second_night()
+  expect prompt(tab).starts_with("The C fetched 9p. The rest make 6 words.")
+  tab.click("Write it in the diary")
+  expect remark(tab) == "ARTILES isn’t in the word book."
+  expect heading(tab) == "Night 2 at Stockpot"
+  for letter in "RETAILS".chars { tab.click(onion("{letter}")) }
+  expect remark(tab) == "" and tab.count(css(".glowing")) == 7
+  tab.click("Write it in the diary")
+  expect heading(tab) == "Day 3: leaving Stockpot" and onions(tab) == "RETAILS"
+}
+
+test "an onion can be dragged along the handlebars" {
+  tab = second_night()
+  tab.point_at(onion("A"), 20.0, 60.0)
+  tab.pointer_down()
+  tab.point_at(onion("T"), 40.0, 60.0)
+  tab.pointer_up()
+  expect onions(tab) == "RTAILES"
+}
+
+test "shuffling keeps the same onions" {
+  tab = second_night()
+  tab.click("Shuffle")
+  expect onions(tab) != "ARTILES" and onions(tab).bytes.sorted() == "AEILRST".bytes
+}
+
+test "a sale can be undone halfway through a word" {
+  tab = second_night()
+  tab.click(onion("S"))
+  tab.click("Undo the sale")
+  expect heading(tab) == "Day 2: leaving Gravy Hill" and onions(tab) == "ARTICLES"
+}
