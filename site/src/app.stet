@@ -1,11 +1,12 @@
 import ./game
+import ./keys
 import ./views/county_map { CountyMap }
 import ./views/day { Day }
 import ./views/handlebars { Handlebars }
 import ./views/night { Night }
 
 view Page() {
-  <div class="page light">
+  <div class="page light" on.keydown={keys.press(event)}>
     <header>
       <img src="/onion.svg" alt="" width="44" height="44"/>
       <hgroup>

@@ -72,6 +72,18 @@ pub fn toggle_onion(id: Int) {
   @remark = ""
 }
 
+pub fn pick_letter(letter: u8) {
+  if edit @evening is some(evening) {
+    is_picked = evening.hanging.pick_letter(letter)
+    @remark = if is_picked { "" } else { "There’s no {capital(letter)} left to pick." }
+  }
+}
+
+pub fn put_back_letter() {
+  if edit @evening is some(evening) { evening.hanging.put_back_last() }
+  @remark = ""
+}
+
 pub fn move_onion(id: Int, to: Size) {
   if edit @evening is some(evening) { evening.hanging.move(id, to) }
   @remark = ""
@@ -87,6 +99,7 @@ pub fn write_word() {
   stop = Stop { sale: tonight.sale, word: tonight.hanging.word() }
   @round.stop_at(stop) catch :not_a_word {
     @remark = "{stop.word.upper_ascii()} isn’t in the word book."
+    if edit @evening is some(evening) { evening.hanging.put_back_all() }
     return
   }
 

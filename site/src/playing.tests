@@ -10,3 +10,13 @@ pub fn heading(tab: BrowserTab) -> Text { tab.texts(css(".turn h2")).join("") }
 pub fn prompt(tab: BrowserTab) -> Text { tab.texts(css(".prompt")).join("") }
 
 pub fn remark(tab: BrowserTab) -> Text { tab.texts(css(".remark")).join("") }
+
+pub fn type_letters(tab: BrowserTab, letters: Str) {
+  for letter in letters.chars { tab.press("{letter}") }
+}
+
+pub fn spend_night(tab: BrowserTab, sale: Str, word: Str) {
+  tab.click("Sell {sale}")
+  type_letters(tab, word)
+  tab.press("enter")
+}

@@ -47,6 +47,8 @@ pub fn Hanging.put_back_last(edit self) {
   if @picked > 0 { @picked -= 1 }
 }
 
+pub fn Hanging.put_back_all(edit self) { @picked = 0 }
+
 // Dragging an onion or shuffling them all starts the picking over.
 pub fn Hanging.move(edit self, id: Int, to: Size) {
   claim is_permutation(@onions, old @onions)

@@ -14,7 +14,7 @@ pub view Night(evening: Evening) {
     if evening.hanging.onions.size == 1 {
       "The last onion is a word by itself."
     } else {
-      "The rest make {@choices.size.with_noun("word", "words")}. Tap the onions in order, or drag them."
+      "The rest make {@choices.size.with_noun("word", "words")}. Type, tap or drag them into order."
     }
   </p>
   <div class="row">

@@ -1,0 +1,31 @@
+// The keyboard: letters spell the night's word, and a few other keys are shortcuts.
+import widgets/shortcuts { Command }
+import ./game
+
+pub type Shortcut = put_back | undo
+
+pub const commands: List<Command<Shortcut>> = [
+  Command { id: :put_back, label: "Put back the last letter", keys: "backspace" },
+  Command { id: :undo, label: "Undo the sale, or turn back a day", keys: "mod+z" },
+]
+
+var listener = shortcuts.Listener()
+
+pub fn press(event: KeyEvent) {
+  match @listener.press(event, commands) {
+    some(:put_back) => game.put_back_letter()
+    some(:undo) => if game.evening is none { game.turn_back() } else { game.cancel_sale() }
+    none => spell(event)
+  }
+}
+
+fn spell(event: KeyEvent) {
+  typed = event.key.lower_ascii()
+  if game.evening is none or event.ctrl or event.meta or event.alt { return }
+  if typed.size != 1 or typed[0] is not 'a'..='z' { return }
+  event.prevent_default()
+  game.pick_letter(typed[0])
+
+  // Enter then writes the word down, whichever button was pressed last.
+  Window.focus("write")
+}

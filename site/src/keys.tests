@@ -1,0 +1,49 @@
+import test_tabs
+import ./playing { heading, onions, open_map_8, remark, spend_night, type_letters }
+
+with test_tabs
+
+test "a word can be typed, corrected and entered, even after a shuffle" {
+  tab = open_map_8()
+  tab.click("Sell P at Gravy Hill for 4p")
+  tab.click("Shuffle")
+  type_letters(tab, "res")
+  tab.press("backspace")
+  type_letters(tab, "citals")
+  tab.press("enter")
+  expect heading(tab) == "Day 2: leaving Gravy Hill" and onions(tab) == "RECITALS"
+}
+
+test "typing a letter that isn't there says so" {
+  tab = open_map_8()
+  tab.click("Sell P at Gravy Hill for 4p")
+  type_letters(tab, "p")
+  expect remark(tab) == "There’s no P left to pick." and onions(tab) == "ARTICLES"
+}
+
+test "a refused word can be typed over at once" {
+  tab = open_map_8()
+  spend_night(tab, "P at Gravy Hill for 4p", "clearist")
+  expect remark(tab) == "CLEARIST isn’t in the word book."
+  type_letters(tab, "recitals")
+  expect onions(tab) == "RECITALS"
+}
+
+test "letters do nothing by day, or with Control held" {
+  tab = open_map_8()
+  type_letters(tab, "s")
+  expect onions(tab) == "PARTICLES" and remark(tab) == ""
+  tab.click("Sell P at Gravy Hill for 4p")
+  tab.press("ctrl+c")
+  expect onions(tab) == "ARTICLES"
+}
+
+test "undo takes back the sale, and then the day" {
+  tab = open_map_8()
+  spend_night(tab, "P at Gravy Hill for 4p", "recitals")
+  tab.click("Sell C at Stockpot for 9p")
+  tab.press("ctrl+z")
+  expect onions(tab) == "RECITALS"
+  tab.press("ctrl+z")
+  expect onions(tab) == "PARTICLES"
+}
