@@ -24,6 +24,15 @@ pub live county = @puzzle.best.county
 pub var round = Round(@county)
 pub live position = @round.position()
 
+// The sales so far, including tonight's, whose word may not have been found yet.
+pub live sales = {
+  var all = @round.stops.map(stop => stop.sale)
+  if @evening is some(evening) { all.push(evening.sale) }
+  all
+}
+
+pub live on_handlebars = @evening?.hanging.word() else @round.word()
+
 pub fn todays_number() -> MapNumber {
   MapNumber.of(locale.local_date(Clock.now())?.day_of_year() else 1) else 1
 }

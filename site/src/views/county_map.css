@@ -5,6 +5,13 @@ text { text-anchor: middle; fill: var(--ink) }
 .verge { stroke: #9c9563; stroke-width: 11 }
 .road { stroke: #f8eccb; stroke-width: 8 }
 
+.ridden { fill: none; stroke: var(--copper); stroke-width: 7 }
+.ridden path { stroke-dasharray: 1; animation: ride 0.7s ease-in-out }
+
+@keyframes ride {
+  from { stroke-dashoffset: 1 }
+}
+
 .nameplate { fill: var(--cream); stroke: #55442f; stroke-width: 1.3 }
 .name { font-size: 18px; font-weight: 700 }
 .home .nameplate { fill: var(--navy) }
@@ -13,5 +20,13 @@ text { text-anchor: middle; fill: var(--ink) }
 .tag rect { fill: var(--cream); stroke: #9c9563 }
 .letter { font-size: 23px; font-weight: 700 }
 .price { font-size: 17px }
+
+.tag.open { cursor: pointer; transition: scale 0.15s }
+.tag.open:hover { scale: 1.15 }
+.tag.open rect { fill: var(--gold); stroke: #8a620c; stroke-width: 2 }
+.tag.sold rect { fill: var(--copper); stroke: var(--copper) }
+.tag.sold text { fill: var(--cream) }
+.tag.closed rect { fill: #d9e2b8; stroke: #b9c48f }
+.tag.closed text { fill: #8b9469 }
 
 .seller { transition: translate 0.7s ease-in-out; pointer-events: none }

@@ -1,15 +1,18 @@
 import ../game
-import ../rules/county { Offer, home }
+import ../rules/county { home }
+import ../rules/position { Sale }
 import ../wording { capital, listed }
 import ./geography { point_of, road_path }
 import ./scenery { Bicycle, Countryside, Farmhouse, Skyline }
 
 pub view CountyMap() {
-  live seller = point_of(game.number, game.round.position().place)
+  live route = route_of(game.sales, game.round.is_home)
+  live seller = point_of(game.number, @route.last() else home)
 
   <svg class="map" viewBox="0 0 {geography.width} {geography.height}" role="group" aria-label="Map">
     <Countryside map={game.number}/>
     <Roads/>
+    <g class="ridden"><Route places={@route}/></g>
     for place in 0..game.county.places.size { <Village place={place}/> }
     <g class="seller" style.translate="{@seller.x + 60}px {@seller.y - 40}px"><Bicycle/></g>
   </svg>
@@ -21,6 +24,18 @@ view Roads() {
       <path class="verge" d={road_path(game.number, from, to)}/>
       <path class="road" d={road_path(game.number, from, to)}/>
     }
+  }
+}
+
+fn route_of(sales: [Sale], is_home: Bool) -> List<Int> {
+  var places = [home] + sales.map(sale => sale.village)
+  if is_home { places.push(home) }
+  places
+}
+
+view Route(places: [Int]) {
+  for leg in 1..places.size {
+    <path d={road_path(game.number, places[leg - 1], places[leg])} pathLength="1"/>
   }
 }
 
@@ -40,13 +55,27 @@ view Village(place: Int) {
     <rect class="nameplate" x="-68" y="-13" width="136" height="26" rx="5"/>
     <text class="name" y="6">{@village.name}</text>
     for slot, offer in @village.offers key slot {
-      <g transform="translate({(slot - 1) * 54} 33)"><PriceTag offer={offer}/></g>
+      <g transform="translate({(slot - 1) * 54} 33)">
+        <PriceTag sale={Sale { village: place, offer }}/>
+      </g>
     }
   </g>
 }
 
-view PriceTag(offer: Offer) {
-  <g class="tag">
+type TagState = sold | open | closed | later
+
+fn state_of(sale: Sale) -> TagState {
+  if game.sales.has(sale) { return :sold }
+  if game.can_try(sale) { return :open }
+  has_bought = game.sales.any(made => made.village == sale.village)
+  if has_bought or not game.on_handlebars.bytes.has(sale.offer.letter) { :closed } else { :later }
+}
+
+// Tags are for the pointer. The signpost has a button for each sale, which the keyboard can reach.
+view PriceTag(sale: Sale) {
+  offer = sale.offer
+
+  <g class="tag {state_of(sale).name}" on.click={game.sell(sale)}>
     <rect x="-25" y="-17" width="50" height="34" rx="8"/>
     <text y="8">
       <tspan class="letter">{capital(offer.letter)}</tspan>
@@ -60,6 +89,7 @@ fn description(place: Int) -> Text {
   village = game.county.places[place]
   roads = listed(village.roads.map(other => game.county.places[other].name))
   if place == home { return "Home. Roads to {roads}." }
+  if game.sales.any(sale => sale.village == place) { return "{village.name} has already bought." }
   offers = listed(village.offers.map(offer => "{capital(offer.letter)} for {offer.price}p"))
   "{village.name} buys {offers}. Roads to {roads}."
 }
