@@ -2,6 +2,7 @@ import ./game
 import ./keys
 import ./views/county_map { CountyMap }
 import ./views/day { Day }
+import ./views/diary { Diary }
 import ./views/handlebars { Handlebars }
 import ./views/night { Night }
 
@@ -21,6 +22,7 @@ view Page() {
         <Turn/>
       </div>
       <div class="sheet atlas"><CountyMap/></div>
+      <div class="diaries"><Diary class="sheet own" title="Diary" round={game.round}/></div>
     </main>
   </div>
 }

@@ -20,3 +20,8 @@ pub fn spend_night(tab: BrowserTab, sale: Str, word: Str) {
   type_letters(tab, word)
   tab.press("enter")
 }
+
+// One column of a diary, counting from 1.
+pub fn diary(tab: BrowserTab, which: Str, column: Int) -> List<Text> {
+  tab.texts(css("{which} tbody tr > :nth-child({column})"))
+}
