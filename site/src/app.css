@@ -21,7 +21,7 @@ main {
 }
 
 .play { grid-area: play }
-.diaries { grid-area: diary; display: grid; grid-template-columns: minmax(0, 1fr); gap: 16px }
+.journal { grid-area: diary }
 .atlas { grid-area: atlas; position: sticky; top: 12px }
 
 .turn { display: grid; gap: 6px; padding: 12px 16px 10px; outline: none; --gap: 6px }

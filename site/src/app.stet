@@ -1,9 +1,11 @@
+import widgets/dialog
 import ./game
 import ./keys
 import ./views/county_map { CountyMap }
 import ./views/day { Day }
 import ./views/diary { Diary }
 import ./views/handlebars { Handlebars }
+import ./views/homecoming { Homecoming }
 import ./views/night { Night }
 
 view Page() {
@@ -22,14 +24,25 @@ view Page() {
         <Turn/>
       </div>
       <div class="sheet atlas"><CountyMap/></div>
-      <div class="diaries"><Diary class="sheet own" title="Diary" round={game.round}/></div>
+      <Diary
+        class="sheet journal"
+        title={if game.is_showing_best { "The best round" } else { "Diary" }}
+        round={game.shown_round}
+      />
     </main>
+    <dialog.ConfirmDialog/>
   </div>
 }
 
 view Turn() {
   <section class="turn" aria-label="Your turn" tabindex="-1">
-    if game.evening is some(evening) { <Night evening={evening}/> } else { <Day/> }
+    if game.evening is some(evening) {
+      <Night evening={evening}/>
+    } else if game.round.is_home {
+      <Homecoming/>
+    } else {
+      <Day/>
+    }
     <p class="remark" role="status">{game.remark}</p>
   </section>
 }

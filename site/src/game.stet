@@ -1,6 +1,7 @@
 // The state of the game, and all that the player can do to it.
 import locale
 import router
+import widgets/dialog
 import ./rules/almanac { MapNumber }
 import ./rules/hanging { Hanging }
 import ./rules/position { Sale }
@@ -12,6 +13,7 @@ pub data Evening { sale: Sale, hanging: Hanging }
 
 pub var number = linked_number() else todays_number()
 pub var evening: Evening? = none
+pub var is_showing_best = false
 
 // The answer to the player's last move, if it needed one.
 pub var remark = ""
@@ -23,10 +25,15 @@ pub live puzzle = almanac.puzzle(@number)
 pub live county = @puzzle.best.county
 pub var round = Round(@county)
 pub live position = @round.position()
+pub live can_sell_more = @position.can_sell_more(@county)
+pub live is_stranded = not @can_sell_more and not @position.is_next_to_home(@county)
 
-// The sales so far, including tonight's, whose word may not have been found yet.
+// The round that's on the map and in the diary.
+pub live shown_round = if @is_showing_best { @puzzle.best } else { @round }
+
+// Its sales, including tonight's, whose word may not have been found yet.
 pub live sales = {
-  var all = @round.stops.map(stop => stop.sale)
+  var all = @shown_round.stops.map(stop => stop.sale)
   if @evening is some(evening) { all.push(evening.sale) }
   all
 }
@@ -46,12 +53,14 @@ fn begin_day() {
   @evening = none
   @remark = ""
   @fruitless = []
+  @is_showing_best = false
 }
 
 // Whether a sale leaves a word is for the player to find out, so it isn't given away here.
 pub fn can_try(sale: Sale) -> Bool {
   @evening is none
     and not @round.is_home
+    and @can_sell_more
     and @position.can_offer(@county, sale)
     and not @fruitless.has(sale.offer.letter)
 }
@@ -119,3 +128,29 @@ pub fn turn_back() {
   @round.turn_back()
   begin_day()
 }
+
+pub action ride_home() {
+  skip if running
+
+  if not @round.can_ride_home() or @evening is not none { return }
+  onions = @round.word().size
+  if onions > 1 and not await confirm_early_end(onions) { return }
+  @round.ride_home()
+  begin_day()
+}
+
+fn confirm_early_end(onions: Int) -> Bool {
+  await dialog.confirm(
+    "Ride home with {onions} onions?",
+    detail: "A complete round comes home with just one.",
+    accept: "End the round",
+    decline: "Keep selling",
+  )
+}
+
+pub fn start_again() {
+  @round = Round(@county)
+  begin_day()
+}
+
+pub fn toggle_best() { @is_showing_best = @round.is_home and not @is_showing_best }

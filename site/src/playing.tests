@@ -21,7 +21,18 @@ pub fn spend_night(tab: BrowserTab, sale: Str, word: Str) {
   tab.press("enter")
 }
 
-// One column of a diary, counting from 1.
-pub fn diary(tab: BrowserTab, which: Str, column: Int) -> List<Text> {
-  tab.texts(css("{which} tbody tr > :nth-child({column})"))
+// One column of the diary, counting from 1.
+pub fn diary(tab: BrowserTab, column: Int) -> List<Text> {
+  tab.texts(css(".diary tbody tr > :nth-child({column})"))
+}
+
+// The first seven nights of a best round, which take 46p.
+pub fn ride_to_sageford(tab: BrowserTab) {
+  spend_night(tab, "P at Gravy Hill for 4p", "recitals")
+  spend_night(tab, "C at Stockpot for 9p", "saltier")
+  spend_night(tab, "I at Peel Green for 8p", "alters")
+  spend_night(tab, "R at Sizzlewick for 7p", "stale")
+  spend_night(tab, "T at Chive End for 7p", "sale")
+  spend_night(tab, "L at Broth Abbas for 4p", "sea")
+  spend_night(tab, "E at Sageford for 7p", "as")
 }

@@ -1,4 +1,5 @@
 .map { display: block; width: 100%; user-select: none }
+.best { --copper: var(--leaf) }
 text { text-anchor: middle; fill: var(--ink) }
 
 .verge, .road { fill: none; stroke-linecap: round }

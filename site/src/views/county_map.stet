@@ -9,7 +9,13 @@ pub view CountyMap() {
   live route = route_of(game.sales, game.round.is_home)
   live seller = point_of(game.number, @route.last() else home)
 
-  <svg class="map" viewBox="0 0 {geography.width} {geography.height}" role="group" aria-label="Map">
+  <svg
+    class="map"
+    class.best={game.is_showing_best}
+    viewBox="0 0 {geography.width} {geography.height}"
+    role="group"
+    aria-label="Map"
+  >
     <Countryside map={game.number}/>
     <Roads/>
     <g class="ridden"><Route places={@route}/></g>
@@ -50,6 +56,7 @@ view Village(place: Int) {
     role="img"
     aria-label={description(place)}
     data-place={place}
+    on.click={if place == home { game.ride_home() }}
   >
     if place == home { <Farmhouse/> } else { <Skyline style={@village.name.size + place}/> }
     <rect class="nameplate" x="-68" y="-13" width="136" height="26" rx="5"/>

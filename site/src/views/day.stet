@@ -6,27 +6,53 @@ import ../rules/position { Sale }
 import ../wording { capital }
 
 pub view Day() {
-  live can_sell = game.position.can_sell_more(game.county)
+  live here = game.county.places[game.position.place].name
 
-  <h2>"Day {game.round.stops.size + 1}: leaving {game.county.places[game.position.place].name}"</h2>
-  <p class="prompt">{prompt(@can_sell)}</p>
-  if @can_sell { <Signpost/> }
+  <h2>
+    if game.is_stranded {
+      "Stranded at {@here}"
+    } else {
+      "Day {game.round.stops.size + 1}: leaving {@here}"
+    }
+  </h2>
+  <p class="prompt">
+    {prompt(game.can_sell_more, game.round.can_ride_home(), game.round.word().size)}
+  </p>
+  if game.can_sell_more { <Signpost/> }
+  <Buttons/>
+}
+
+table prompt(can_sell: Bool, can_ride_home: Bool, onions: Int) -> Str {
+  true  | _     | _ => "Choose a sale that leaves the makings of a word."
+  false | true  | 1 => "The last onion is for the soup, and home is just down the road."
+  false | true  | _ => "No sale down the road would leave a word."
+  false | false | 1 => "The last onion is for the soup, but no road from here leads straight home."
+  false | false | _ => "No sale down the road would leave a word, and home is too far."
+}
+
+view Buttons() {
   <div class="row">
+    if game.round.can_ride_home() {
+      is_early = game.round.word().size > 1
+      <button class={if is_early { "ghost" } else { "primary" }} on.click={game.ride_home()}>
+        <Icon name={icons.house}/>
+        if is_early { "Ride home early" } else { "Ride home" }
+      </button>
+    }
     if not game.round.stops.is_empty() {
-      <button class="ghost" on.click={game.turn_back()}>
+      <button
+        class={if game.is_stranded { "primary" } else { "ghost" }}
+        on.click={game.turn_back()}
+      >
         <Icon name={icons.undo_2}/>"Turn back a day"
       </button>
     }
+    if game.is_stranded {
+      <button class="ghost" on.click={game.start_again()}>
+        <Icon name={icons.rotate_ccw}/>"Start again"
+      </button>
+    }
   </div>
-}
-
-fn prompt(can_sell: Bool) -> Text {
-  if can_sell {
-    return "Choose a sale down the road. The onions that are left must make a word."
-  }
-
-  if game.position.letters.size == 1 { return "The last onion is for the soup." }
-  "No sale down the road would leave a word."
 }
 
 view Signpost() {

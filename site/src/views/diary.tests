@@ -8,14 +8,14 @@ test "the diary has each night's word and a running total, and forgets a day tha
   spend_night(tab, "P at Gravy Hill for 4p", "recitals")
   spend_night(tab, "C at Stockpot for 9p", "saltier")
   tab.click("Sell I at Peel Green for 8p")
-  expect diary(tab, ".own", 1) == ["0", "1", "2"]
-  expect diary(tab, ".own", 2) == ["Home", "Gravy Hill", "Stockpot"]
-  expect diary(tab, ".own", 3) == ["PARTICLES", "RECITALS", "SALTIER"]
-  expect diary(tab, ".own", 4) == ["", "P 4p", "C 9p"]
-  expect diary(tab, ".own", 5) == ["0p", "4p", "13p"]
-  expect tab.texts(css(".own header b")) == ["13p"]
+  expect diary(tab, 1) == ["0", "1", "2"]
+  expect diary(tab, 2) == ["Home", "Gravy Hill", "Stockpot"]
+  expect diary(tab, 3) == ["PARTICLES", "RECITALS", "SALTIER"]
+  expect diary(tab, 4) == ["", "P 4p", "C 9p"]
+  expect diary(tab, 5) == ["0p", "4p", "13p"]
+  expect tab.texts(css(".diary header b")) == ["13p"]
   tab.click("Undo the sale")
   tab.click("Turn back a day")
-  expect diary(tab, ".own", 3) == ["PARTICLES", "RECITALS"]
-  expect tab.texts(css(".own header b")) == ["4p"]
+  expect diary(tab, 3) == ["PARTICLES", "RECITALS"]
+  expect tab.texts(css(".diary header b")) == ["4p"]
 }

@@ -25,7 +25,7 @@ fn mood() -> Mood {
     return if words.is_word(evening.hanging.word()) { :delighted } else { :thinking }
   }
 
-  :content
+  if game.round.is_complete() { :delighted } else if game.is_stranded { :worried } else { :content }
 }
 
 view LooseOnions(hanging: Hanging) {

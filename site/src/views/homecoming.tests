@@ -1,0 +1,66 @@
+import test_tabs { css }
+import ../playing { diary, heading, onions, open_map_8, prompt, ride_to_sageford, spend_night }
+
+with test_tabs
+
+test "a perfect round matches the best possible takings" {
+  tab = open_map_8()
+  ride_to_sageford(tab)
+  spend_night(tab, "S at Great Wobble for 9p", "")
+  expect prompt(tab) == "The last onion is for the soup, and home is just down the road."
+  tab.click("Ride home")
+  expect heading(tab) == "Home, with one onion for the soup" and onions(tab) == "A"
+  expect tab.texts(css(".turn dd")) == ["55p", "55p"]
+  expect prompt(tab) == "Magnifique! No round on this map takes a penny more."
+  expect tab.count(css(".ridden path")) == 9
+}
+
+test "riding home early asks first, and then ends the round" {
+  tab = open_map_8()
+  spend_night(tab, "S at Great Wobble for 9p", "particle")
+  tab.click("Ride home early")
+  tab.click("Keep selling")
+  expect heading(tab) == "Day 2: leaving Great Wobble"
+  tab.click(css(".village.home"))
+  expect tab.is_visible("Ride home with 8 onions?")
+  tab.click("End the round")
+  tab.press("ctrl+z")
+  expect heading(tab) == "Home early, with 8 onions"
+  expect tab.texts(css(".turn dd")) == ["9p", "55p"]
+  expect tab.count(css(".turn dl > :first-child rect")) == 9
+  expect prompt(tab) == "No need for tears, but there’s another 46p to be had."
+  expect tab.count(css(".tag.open")) == 0
+}
+
+test "the best round is shown on request, and is put away for another try" {
+  tab = open_map_8()
+  spend_night(tab, "S at Great Wobble for 9p", "particle")
+  tab.click("Ride home early")
+  tab.click("End the round")
+  tab.click("Show the best round")
+  expect diary(tab, 3).join(" ") == "PARTICLES ARTICLES REALIST ALERTS LEAST ALES SEA AS A"
+  expect diary(tab, 5).join(" ") == "0p 4p 13p 21p 28p 35p 39p 46p 55p"
+  expect tab.count(css(".tag.sold")) == 8 and tab.count(css(".ridden path")) == 9
+  tab.click("Show my round")
+  expect diary(tab, 3) == ["PARTICLES", "PARTICLE"]
+  tab.click("Show the best round")
+  tab.click("Ride it again")
+  expect diary(tab, 3) == ["PARTICLES"] and tab.count(css(".tag.sold")) == 0
+}
+
+test "a seller with no sale and no road home is stranded" {
+  tab = open_map_8()
+  spend_night(tab, "P at Gravy Hill for 4p", "articles")
+  spend_night(tab, "C at Stockpot for 9p", "realist")
+  spend_night(tab, "T at Chive End for 7p", "serial")
+  spend_night(tab, "L at Broth Abbas for 4p", "raise")
+  spend_night(tab, "I at Sageford for 1p", "ears")
+  expect tab.is_visible("Ride home early")
+  spend_night(tab, "R at Freewheel for 8p", "sea")
+  spend_night(tab, "E at Bulbridge for 3p", "as")
+  expect heading(tab) == "Stranded at Bulbridge"
+  expect not tab.is_visible("Ride home early") and tab.count(css(".tag.open")) == 0
+  tab.click(css(".village.home"))
+  tab.click("Start again")
+  expect onions(tab) == "PARTICLES"
+}
