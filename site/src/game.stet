@@ -2,14 +2,16 @@
 import locale
 import router
 import widgets/dialog
+import ./advice
 import ./rules/almanac { MapNumber }
 import ./rules/hanging { Hanging }
 import ./rules/position { Sale }
 import ./rules/round { Round, Stop }
+import ./rules/words
 import ./wording { capital }
 
 // A sale isn't part of the round until the onions that it leaves have been hung in a word.
-pub data Evening { sale: Sale, hanging: Hanging }
+pub data Evening { sale: Sale, hanging: Hanging, hints: Size = 0 }
 
 pub var number = linked_number() else todays_number()
 pub var evening: Evening? = none
@@ -80,6 +82,8 @@ pub fn sell(sale: Sale) {
   @remark = ""
 }
 
+pub fn ask_the_way() { @remark = advice.directions(@round) }
+
 pub fn cancel_sale() {
   @evening = none
   @remark = ""
@@ -110,6 +114,17 @@ pub fn move_onion(id: Int, to: Size) {
 pub fn shuffle_onions() {
   tonight = copy @evening else return
   for at, onion in tonight.hanging.onions { move_onion(onion.id, Random.below(at + 1)) }
+}
+
+pub fn reveal_letter() {
+  if edit @evening is some(evening) {
+    word = words.spelled_by(words.letters_of(evening.hanging.word())).first() else return
+    evening.hints += 1
+    start = word.first_bytes(evening.hints)
+    evening.hanging.put_back_all()
+    for letter in start.bytes { _ = evening.hanging.pick_letter(letter) }
+    @remark = "One word {if start == word { "is" } else { "begins with" }} {start.upper_ascii()}."
+  }
 }
 
 pub fn write_word() {

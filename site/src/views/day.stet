@@ -47,6 +47,11 @@ view Buttons() {
         <Icon name={icons.undo_2}/>"Turn back a day"
       </button>
     }
+    if game.can_sell_more {
+      <button class="ghost" on.click={game.ask_the_way()}>
+        <Icon name={icons.signpost}/>"Ask the way"
+      </button>
+    }
     if game.is_stranded {
       <button class="ghost" on.click={game.start_again()}>
         <Icon name={icons.rotate_ccw}/>"Start again"

@@ -29,5 +29,8 @@ pub view Night(evening: Evening) {
     <button class="ghost" on.click={game.shuffle_onions()}>
       <Icon name={icons.shuffle}/>"Shuffle"
     </button>
+    <button class="ghost" on.click={game.reveal_letter()}>
+      <Icon name={icons.lightbulb}/>"Hint"
+    </button>
   </div>
 }
