@@ -8,6 +8,7 @@ import ./rules/hanging { Hanging }
 import ./rules/position { Sale }
 import ./rules/round { Round, Stop }
 import ./rules/words
+import ./saving
 import ./wording { capital }
 
 // A sale isn't part of the round until the onions that it leaves have been hung in a word.
@@ -25,7 +26,7 @@ pub var fruitless: List<u8> = []
 
 pub live puzzle = almanac.puzzle(@number)
 pub live county = @puzzle.best.county
-pub var round = Round(@county)
+pub var round = saving.resume(@number, @county)
 pub live position = @round.position()
 pub live can_sell_more = @position.can_sell_more(@county)
 pub live is_stranded = not @can_sell_more and not @position.is_next_to_home(@county)
@@ -56,6 +57,11 @@ fn begin_day() {
   @remark = ""
   @fruitless = []
   @is_showing_best = false
+}
+
+fn save_and_begin_day() {
+  saving.save(@number, @puzzle, @round)
+  begin_day()
 }
 
 // Whether a sale leaves a word is for the player to find out, so it isn't given away here.
@@ -136,12 +142,13 @@ pub fn write_word() {
     return
   }
 
-  begin_day()
+  save_and_begin_day()
 }
 
 pub fn turn_back() {
+  if @round.is_home or @round.stops.is_empty() { return }
   @round.turn_back()
-  begin_day()
+  save_and_begin_day()
 }
 
 pub action ride_home() {
@@ -151,7 +158,7 @@ pub action ride_home() {
   onions = @round.word().size
   if onions > 1 and not await confirm_early_end(onions) { return }
   @round.ride_home()
-  begin_day()
+  save_and_begin_day()
 }
 
 fn confirm_early_end(onions: Int) -> Bool {
@@ -165,7 +172,7 @@ fn confirm_early_end(onions: Int) -> Bool {
 
 pub fn start_again() {
   @round = Round(@county)
-  begin_day()
+  save_and_begin_day()
 }
 
 pub fn toggle_best() { @is_showing_best = @round.is_home and not @is_showing_best }

@@ -1,4 +1,5 @@
 // A county is one map: its places, the roads between them and what each village buys.
+import json { Json }
 
 // A place is known by its index in the county. The round starts and ends at the first.
 pub const home = 0
@@ -6,6 +7,7 @@ pub const home = 0
 pub type Pence = Int where 1 <= it <= 9
 
 pub data Offer { letter: u8, price: Pence }
+pub Offer is Json
 
 pub data Place { name: Text, roads: List<Int>, offers: List<Offer> = [] }
 

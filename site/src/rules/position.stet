@@ -1,8 +1,10 @@
 // The rules for one day: which sales may be made, and where each leaves the seller.
+import json { Json }
 import ./county { County, Offer, home }
 import ./words
 
 pub data Sale { village: Int, offer: Offer }
+pub Sale is Json
 
 // All that decides how a round can go on. The letters are in alphabetical order.
 pub data Position { place: Int, sold_to: List<Int>, letters: List<u8> }

@@ -1,10 +1,12 @@
 // A round is the seller's journey so far. Its claims are the rules of the game.
+import json { Json }
 import ./county { County, home }
 import ./position { Position, Sale }
 import ./words
 
 // One night: what was sold, and the word that the other onions were hung in.
 pub data Stop { sale: Sale, word: Text }
+pub Stop is Json
 
 pub type Refusal = already_home | cannot_sell | wrong_letters | not_a_word
 
