@@ -1,3 +1,4 @@
+import icons { Icon }
 import widgets/dialog
 import ./game
 import ./keys
@@ -6,6 +7,7 @@ import ./views/day { Day }
 import ./views/diary { Diary }
 import ./views/handlebars { Handlebars }
 import ./views/homecoming { Homecoming }
+import ./views/map_chooser { MapChooser }
 import ./views/night { Night }
 
 view Page() {
@@ -16,7 +18,7 @@ view Page() {
         <h1>"The Onion Seller’s Round"</h1>
         <p>"Sell a letter a day. Spell a word every night. Get home with one onion."</p>
       </hgroup>
-      <span>"Map {game.number}"</span>
+      <Menu/>
     </header>
     <main>
       <div class="sheet play">
@@ -32,6 +34,17 @@ view Page() {
     </main>
     <dialog.ConfirmDialog/>
   </div>
+}
+
+view Menu() {
+  var is_choosing = false
+
+  <div class="row">
+    <button id="maps" on.click={@is_choosing = true}>
+      <Icon name={icons.map}/>"Map {game.number}"
+    </button>
+  </div>
+  if @is_choosing { <MapChooser on.close={@is_choosing = false}/> }
 }
 
 view Turn() {

@@ -52,6 +52,13 @@ fn linked_number() -> MapNumber? {
   MapNumber.of(try text.to_int())
 }
 
+pub fn open_map(map: MapNumber) {
+  @number = map
+  @round = saving.resume(map, @county)
+  router.replace("?map={map}")
+  begin_day()
+}
+
 fn begin_day() {
   @evening = none
   @remark = ""

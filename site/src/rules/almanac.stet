@@ -8,7 +8,7 @@ import ./words
 
 pub const map_count = 366
 
-pub type MapNumber = Int where 1 <= it <= map_count
+pub type MapNumber = Int where 1 <= it <= map_count, "There’s no map with that number."
 
 // A map, which is `best.county`, can only be handed to the page along with its complete round.
 pub type Puzzle { pub readonly best: Round }
@@ -25,11 +25,17 @@ const village_names: List<Text> = [
 const offers_per_village = 3
 const planting_tries = 400
 
+pub fn starting_word(number: MapNumber) -> Text {
+  words.starting_words[(number - 1) % words.starting_words.size]
+}
+
+pub fn next_map(number: MapNumber) -> MapNumber { number % map_count + 1 }
+
+// Proposes maps until one is good. A test shows that this ends for every number.
 pub fn puzzle(number: MapNumber) -> Puzzle {
-  word = words.starting_words[(number - 1) % words.starting_words.size]
   var rng = random.new(number)
   loop {
-    best = planner.best_round(propose(word, edit rng)) else continue
+    best = planner.best_round(propose(starting_word(number), edit rng)) else continue
     if best.is_complete() and needs_no_uncommon_word(best) { return Puzzle { best } }
   }
 }

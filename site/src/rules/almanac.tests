@@ -48,3 +48,5 @@ test "every map is well made, and the model agrees about its best takings" {
     expect ways_home.any(way => way.1 == 1 and way.0 < best.takings())
   }
 }
+
+expect next_map(365) == 366 and next_map(366) == 1

@@ -1,6 +1,7 @@
 // The end of a round, where the takings are set beside the best possible.
 import icons { Icon }
 import ../game
+import ../rules/almanac
 
 pub view Homecoming() {
   live takings = game.round.takings()
@@ -23,6 +24,9 @@ pub view Homecoming() {
     <button on.click={game.toggle_best()}>
       <Icon name={icons.route}/>
       if game.is_showing_best { "Show my round" } else { "Show the best round" }
+    </button>
+    <button class="primary" on.click={game.open_map(almanac.next_map(game.number))}>
+      "Next map"
     </button>
   </div>
 }
