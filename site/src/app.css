@@ -1,4 +1,5 @@
-.page { max-width: 1440px; margin-inline: auto; padding: 14px 24px 32px; background: none; color: var(--ink) }
+/* The width goes by the height of the window, so that the whole map fits in it. */
+.page { max-width: clamp(1100px, 172vh, 1600px); margin-inline: auto; padding: 14px 24px 32px; background: none; color: var(--ink) }
 
 header { display: flex; flex-wrap: wrap; align-items: center; gap: 8px 12px; margin-bottom: 14px }
 hgroup { flex: 1 1 14rem }
@@ -27,11 +28,20 @@ main {
 .turn { display: grid; gap: 6px; padding: 12px 16px 10px; outline: none; --gap: 6px }
 .turn :global(h2) { margin: 0; color: var(--navy); font-size: 1.3rem }
 .turn :global(p) { margin: 0 }
+.turn :global(.ghost) { padding-inline: 6px }
 .remark { color: var(--copper); font-weight: 700 }
 
 @media (max-width: 860px) {
   .page { padding: 10px 8px 24px }
   h1 { font-size: 1.4rem }
-  main { grid-template: "play" "atlas" "diary" / minmax(0, 1fr); gap: 12px }
-  .atlas { position: static }
+  hgroup p { font-size: 0.95rem }
+  main { display: block }
+  .atlas { position: static; margin-block: 12px }
+
+  /* The onions stay in sight above the map, since a sale can't be planned without them. */
+  .play { display: contents }
+  .play > :global(.handlebars) { position: sticky; z-index: 1; top: -27vw; overflow: clip; border-radius: 14px 14px 0 0 }
+  .turn { padding-inline: 10px; border: 1px solid var(--rule); border-radius: 0 0 14px 14px; background: var(--cream) }
+  .turn :global(.ghost) { gap: 4px; padding-inline: 2px; font-size: 0.85rem }
+  .turn :global(button) { scroll-margin-top: calc(24vw + 8rem) }
 }

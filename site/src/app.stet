@@ -1,4 +1,5 @@
 import icons { Icon }
+import site
 import widgets/dialog
 import ./game
 import ./keys
@@ -6,14 +7,17 @@ import ./views/county_map { CountyMap }
 import ./views/day { Day }
 import ./views/diary { Diary }
 import ./views/handlebars { Handlebars }
+import ./views/help { Help }
 import ./views/homecoming { Homecoming }
 import ./views/map_chooser { MapChooser }
 import ./views/night { Night }
 
+const config = site.Config { base: "./" }
+
 view Page() {
   <div class="page light" on.keydown={keys.press(event)}>
     <header>
-      <img src="/onion.svg" alt="" width="44" height="44"/>
+      <img src="onion.svg" alt="" width="44" height="44"/>
       <hgroup>
         <h1>"The Onion Seller’s Round"</h1>
         <p>"Sell a letter a day. Spell a word every night. Get home with one onion."</p>
@@ -38,12 +42,15 @@ view Page() {
 
 view Menu() {
   var is_choosing = false
+  var is_helping = false
 
   <div class="row">
     <button id="maps" on.click={@is_choosing = true}>
       <Icon name={icons.map}/>"Map {game.number}"
     </button>
+    <button on.click={@is_helping = true}><Icon name={icons.book_open}/>"How to play"</button>
   </div>
+  if @is_helping { <Help on.close={@is_helping = false}/> }
   if @is_choosing { <MapChooser on.close={@is_choosing = false}/> }
 }
 

@@ -22,7 +22,8 @@ text { text-anchor: middle; fill: var(--ink) }
 .letter { font-size: 23px; font-weight: 700 }
 .price { font-size: 17px }
 
-.tag.open { cursor: pointer; transition: scale 0.15s }
+.open { cursor: pointer }
+.tag.open { transition: scale 0.15s }
 .tag.open:hover { scale: 1.15 }
 .tag.open rect { fill: var(--gold); stroke: #8a620c; stroke-width: 2 }
 .tag.sold rect { fill: var(--copper); stroke: var(--copper) }

@@ -19,7 +19,10 @@ pub view CountyMap() {
     <Countryside map={game.number}/>
     <Roads/>
     <g class="ridden"><Route places={@route}/></g>
-    for place in 0..game.county.places.size { <Village place={place}/> }
+    <g role="presentation" class.open={game.round.can_ride_home()} on.click={game.ride_home()}>
+      <Village place={home}/>
+    </g>
+    for place in 1..game.county.places.size { <Village place={place}/> }
     <g class="seller" style.translate="{@seller.x + 60}px {@seller.y - 40}px"><Bicycle/></g>
   </svg>
 }
@@ -56,7 +59,6 @@ view Village(place: Int) {
     role="img"
     aria-label={description(place)}
     data-place={place}
-    on.click={if place == home { game.ride_home() }}
   >
     if place == home { <Farmhouse/> } else { <Skyline style={@village.name.size + place}/> }
     <rect class="nameplate" x="-68" y="-13" width="136" height="26" rx="5"/>
@@ -82,7 +84,7 @@ fn state_of(sale: Sale) -> TagState {
 view PriceTag(sale: Sale) {
   offer = sale.offer
 
-  <g class="tag {state_of(sale).name}" on.click={game.sell(sale)}>
+  <g class="tag {state_of(sale).name}" role="presentation" on.click={game.sell(sale)}>
     <rect x="-25" y="-17" width="50" height="34" rx="8"/>
     <text y="8">
       <tspan class="letter">{capital(offer.letter)}</tspan>

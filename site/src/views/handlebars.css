@@ -12,7 +12,6 @@
   padding: 0;
 }
 
-/* A sortable row's handle is the knot that the onion hangs by. */
 .onions :global(.sortable-row) {
   position: relative;
   padding: 0;
@@ -22,17 +21,19 @@
   cursor: pointer;
 }
 
+/* The handle is left to the keyboard, so that a tap anywhere on an onion picks it. */
 .onions :global(.sortable-handle) {
   position: absolute;
   z-index: 1;
-  inset: -8% 0 auto;
+  inset: 0;
   width: 100%;
-  height: 34%;
+  height: 100%;
   min-width: 0;
   min-height: 0;
   margin: 0;
   background: none;
   color: transparent;
+  pointer-events: none;
   outline-color: var(--gold);
 }
 

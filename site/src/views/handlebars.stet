@@ -28,6 +28,7 @@ fn mood() -> Mood {
   if game.round.is_complete() { :delighted } else if game.is_stranded { :worried } else { :content }
 }
 
+// The next letter often slides under the finger, so two quick taps in one place both have to count.
 view LooseOnions(hanging: Hanging) {
   <Sortable
     class="onions"
@@ -43,6 +44,8 @@ view LooseOnions(hanging: Hanging) {
         class="hook"
         class.waiting={hanging.picked > 0 and not hanging.is_picked(onion.id)}
         class.glowing={words.is_word(hanging.word())}
+        role="presentation"
+        data-allow-double-press=""
         on.click={game.toggle_onion(onion.id)}
       >
         <Bulb letter={onion.letter}/>

@@ -10,8 +10,8 @@ data Line { map: MapNumber, word: Text, result: Text }
 pub Line is fields.Fields
 
 const columns: List<data_table.Column> = [
-  column("map", "Map"),
-  column("word", "Onions"),
+  column("map", "Map", width: 90),
+  column("word", "Onions", width: 150),
   column("result", "Your best", sortable: false),
 ]
 

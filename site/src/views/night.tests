@@ -47,3 +47,11 @@ test "a sale can be undone halfway through a word" {
   tab.click("Undo the sale")
   expect heading(tab) == "Day 2: leaving Gravy Hill" and onions(tab) == "ARTICLES"
 }
+
+test "an onion can be moved with the arrow keys" {
+  tab = second_night()
+  tab.press_in("Move A", "space")
+  tab.press("right")
+  tab.press("space")
+  expect onions(tab) == "RATILES"
+}

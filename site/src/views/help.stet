@@ -1,0 +1,30 @@
+import widgets/dialog { Dialog }
+import widgets/shortcuts
+import ../keys
+
+pub view Help(on.close) {
+  <Dialog aria-label="How to play" on.close={on.close()}>
+    <div class="stack">
+      <h2>"How to play"</h2>
+      <p>
+        <b>"By day, "</b>
+        "ride down one road and sell one onion. Each village buys three letters, at its own "
+        "prices, and no village buys twice. The gold tags are the sales that you can try."
+      </p>
+      <p>
+        <b>"By night, "</b>
+        "hang all the onions that are left in a word. Sell the T from STAPLE, and you could make "
+        "LEAPS. They glow when they spell one that’s in the seller’s word book, which has plurals "
+        "but no names."
+      </p>
+      <p>
+        <b>"Plan a loop. "</b>
+        "A complete round makes eight sales, and the last is in a village next to home. The onion "
+        "that you keep has to be a word too: A, I or O."
+      </p>
+      <p><b>"At home, "</b>"see how near you came to the best possible takings."</p>
+      <shortcuts.Sheet commands={keys.commands} class="wide-only"/>
+      <button class="primary" on.click={on.close()}>"On your bike"</button>
+    </div>
+  </Dialog>
+}
