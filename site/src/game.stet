@@ -22,7 +22,7 @@ pub var is_showing_best = false
 pub var remark = ""
 
 // Letters that the player has tried to sell today, and found to leave no word.
-pub var fruitless: List<u8> = []
+var fruitless: List<u8> = []
 
 pub live puzzle = almanac.puzzle(@number)
 pub live county = @puzzle.best.county
