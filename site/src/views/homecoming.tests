@@ -64,3 +64,5 @@ test "a seller with no sale and no road home is stranded" {
   tab.click("Start again")
   expect onions(tab) == "PARTICLES"
 }
+
+expect verdict(5) == "You know your onions. The best round takes just 5p more."
