@@ -55,3 +55,15 @@ test "an onion can be moved with the arrow keys" {
   tab.press("space")
   expect onions(tab) == "RATILES"
 }
+
+test "onions that aren't picked yet are dimmed, and none glow until there's a word" {
+  tab = second_night()
+  tab.click(onion("S"))
+  expect tab.texts(css(".waiting")).join("") == "ARTILE" and tab.count(css(".glowing")) == 0
+}
+
+test "the seller can't ride home in the middle of a night" {
+  tab = second_night()
+  tab.click(css(".village.home"))
+  expect tab.count(css("dialog")) == 0 and heading(tab) == "Night 2 at Stockpot"
+}
