@@ -26,8 +26,17 @@ round that was saved last.
 
 The word book has about 3,250 words, which can all be made from the 18 starting words. It was
 compiled by hand, without a dictionary, so it's sure to lack some real words. Every map's best
-takings can be had with just those in `everyday.txt`. Changing the book can change the maps, and a
-saved round is then kept only as far as it's still legal.
+takings can be had with just those in `everyday.txt`.
+
+## Changing the word book
+
+The maps are made with the book's help, so a new word can raise a map's best takings, or turn it into
+another map. But links and saved scores name a map by its number alone. So
+site/src/rules/published_maps.txt has a line for each map, and a test lists any that have changed.
+
+If it fails, take the change back, unless you mean to replace those maps. Then copy their new lines
+from the failure into that file. A saved round on one is kept only as far as it's still legal, and a
+saved score goes on showing the old map's figures.
 
 ## The rules that it keeps
 

@@ -1,3 +1,6 @@
+import codec
+import sha256
+
 // A plain model of the game, which shares only the word book with the rules and the planner. It
 // lists the takings and the onions left for every way of getting home.
 fn endings(county: County, route: [Int], letters: [u8], takings: Int) -> List<(Int, Int)> {
@@ -50,3 +53,33 @@ test "every map is well made, and the model agrees about its best takings" {
 }
 
 expect next_map(365) == 366 and next_map(366) == 1
+
+// A map's number, starting word and best takings, and a fingerprint of its names, roads and prices.
+fn summary_of(number: MapNumber) -> Text {
+  best = puzzle(number).best
+  places = best.county.places.map(place => {
+    neighbors = place.roads.sorted().map(other => "{other}").join(" ")
+    offers = place.offers.map(offer => "{Char(offer.letter)}{offer.price}").sorted().join(" ")
+    "{place.name}: {neighbors}: {offers}"
+  })
+
+  fingerprint = codec.hex(sha256.sha256(places.join("\n"))[..6])
+  "{number} {best.county.starting_word} {best.takings()}p {fingerprint}"
+}
+
+const published_maps: Str = embed "published_maps.txt"
+
+// Links and saved scores name a map by its number alone. If this fails after a change to the word
+// book or the map maker, see "Changing the word book" in README.md.
+test "every number still names the map that was published, with the same best takings" {
+  set_time_limit(120s)
+  published = published_maps.lines()
+  expect published.size == map_count
+  var changes = List<Text>()
+  for number in 1..=map_count {
+    summary = summary_of(number)
+    if summary != published[number - 1] { changes.push("{published[number - 1]} is now {summary}") }
+  }
+
+  expect changes == []
+}
