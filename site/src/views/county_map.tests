@@ -1,5 +1,9 @@
-import test_tabs { css }
+import json
+import test_tabs { BoundingBox, BrowserTab, css, open_tab }
 import ../playing { heading, open_map_8, spend_night }
+import ../rules/almanac { MapNumber, map_count }
+import ../rules/county { County }
+import ../saving { Progress }
 
 with test_tabs
 
@@ -37,4 +41,102 @@ test "the map follows the round" {
   stockpot = point_of(8, 5)
   style = tab.attribute(css(".seller"), "style") else ""
   expect style.contains("{stockpot.x + 60}px {stockpot.y - 40}px")
+}
+
+// The place that's drawn at each point, which is written as "x y".
+fn drawn_places(tab: BrowserTab) -> Map<Text, Int> {
+  var places = Map<Text, Int>()
+  for place in 0..tab.count(css(".village")) {
+    transform = tab.attribute(css("[data-place='{place}']"), "transform") else ""
+    places[transform.replace("translate(", "").replace(")", "")] = place
+  }
+
+  places
+}
+
+// The places that each drawn road joins, in both directions. Like a player, this goes by where the
+// lines end, and doesn't ask the code that drew them.
+fn drawn_roads(tab: BrowserTab) -> List<(Int, Int)> {
+  places = drawn_places(tab)
+  var roads = List<(Int, Int)>()
+  for road in 1..=tab.count(css(".road")) {
+    // Each road is drawn just after its verge.
+    path = tab.attribute(css(".road:nth-of-type({2 * road})"), "d") else ""
+    [x, y, _, _, end_x, end_y] = path.replace("M", "").words().list() else panic("it's one curve")
+    from = places.get("{x} {y}") else panic("a road starts at a place")
+    to = places.get("{end_x} {end_y}") else panic("a road ends at a place")
+    roads.extend([(from, to), (to, from)])
+  }
+
+  roads.sorted()
+}
+
+fn expect_drawn(tab: BrowserTab, county: County) {
+  var roads = List<(Int, Int)>(), labels = List<Text>()
+  for from, place in county.places {
+    for to in place.roads { roads.push((from, to)) }
+    labels.push(place.name)
+    for offer in place.offers {
+      labels.push("{Char(offer.letter)}".upper_ascii() + " {offer.price}p")
+    }
+  }
+
+  expect tab.texts(css(".village text")) == labels
+  expect drawn_roads(tab) == roads.sorted()
+}
+
+const maps_per_run = 61
+
+// Loading the page for each map is slow. With a finished round saved on each, "Next map" will do.
+test "every map is drawn with just its own villages, prices, roads and best takings" {
+  set_time_limit(5m)
+  first = 1 + maps_per_run * each(0..map_count.ceil_div(maps_per_run))
+  numbers = List.filled_by(maps_per_run, at => first + at).filter_map(n => MapNumber.of(n))
+  rounds = Map.of(numbers, number => (number, almanac.puzzle(number).best))
+  finished = rounds.map((map, round) => Progress { map, stops: round.stops, is_home: true })
+  tab = open_tab("/?map={first}")
+  tab.store(:local, "onion-rounds", json.encode(finished))
+  tab.reload()
+  for number, round in rounds {
+    expect tab.texts(css("#maps")) == ["Map {number}"]
+    expect_drawn(tab, round.county)
+    expect tab.texts(css(".turn dd")) == ["{round.takings()}p", "{round.takings()}p"]
+    tab.click("Next map")
+  }
+}
+
+test "the next map keeps nothing from the last one's drawing" {
+  tab = open_map_8()
+  spend_night(tab, "P at Gravy Hill for 4p", "articles")
+  tab.click("Ride home early")
+  tab.click("End the round")
+  tab.click("Show the best round")
+  tab.click("Next map")
+  expect_drawn(tab, almanac.puzzle(9).best.county)
+  expect tab.count(css(".ridden path")) == 0 and tab.count(css(".tag.sold")) == 0
+}
+
+test "a screen reader is told each place's own prices and roads" {
+  number = each(1, 172, 366)
+  county = almanac.puzzle(number).best.county
+  tab = open_tab("/?map={number}")
+  for index, place in county.places {
+    told = tab.name_of(css("[data-place='{index}']")).replace(" and ", ", ")
+    offers = place.offers.map(offer => "{capital(offer.letter)} for {offer.price}p").join(", ")
+    roads = place.roads.map(other => county.places[other].name).join(", ")
+    subject = if index == home { "Home" } else { "{place.name} buys {offers}" }
+    expect told == "{subject}. Roads to {roads}."
+  }
+}
+
+test "each price tag hangs under its village's name, and no other covers it" {
+  tab = open_tab("/?map={each(1, 172, 366)}")
+  names = tab.bounding_boxes(css(".village:not(.home) .nameplate"))
+  tags = tab.bounding_boxes(css(".tag rect"))
+  expect tags.size == 39
+  for index, tag in tags {
+    expect names[index / 3].overlaps(BoundingBox { ..tag, y: tag.y - tag.height })
+    expect tags.count(other => other.overlaps(tag)) == 1
+    expect not names.any(name => name.overlaps(tag))
+  }
 }
