@@ -61,12 +61,24 @@ pub fn Round.stop_at(edit self, stop: Stop) {
 
 pub fn Round.can_ride_home(self) -> Bool { not @is_home and @position().is_next_to_home(@county) }
 
+// Ends the round if there's a road home from the last stop, and changes nothing else.
 pub fn Round.ride_home(edit self) {
+  spec here = (old @stops).last()?.sale.village else home
+  claim @is_home == (old @is_home or @county.roads_from(here).has(home))
+  claim identical(@county, old @county) and identical(@stops, old @stops)
+
   if @can_ride_home() { @is_home = true }
 }
 
 // Takes back the last night. A round that has come home is over, and stays as it is.
 pub fn Round.turn_back(edit self) {
+  claim identical(@county, old @county) and @is_home == old @is_home
+  claim if not @is_home and (old @stops).last() is some(undone) {
+    @stops + [undone] == old @stops and @takings() == old @takings() - undone.sale.offer.price
+  } else {
+    identical(self, old self)
+  }
+
   if not @is_home { _ = @stops.pop() }
 }
 
@@ -83,4 +95,20 @@ pub proof fn every_stop_keeps_the_rules(round: Round, night: Int) {
   claim is_permutation(stop.word.bytes + [stop.sale.offer.letter], before.bytes)
   claim words.is_word(stop.word)
   claim every earlier in 0..night { round.stops[earlier].sale.village != stop.sale.village }
+}
+
+// The other way about: the game never refuses a stop that keeps those rules.
+pub proof fn every_fair_stop_is_accepted(round: Round, stop: Stop) {
+  spec from = round.stops.last()?.sale.village else home
+  spec village = stop.sale.village
+
+  require round.county.places.get(from) is some(here) and here.roads.has(village)
+  require round.county.places.get(village) is some(there) and there.offers.has(stop.sale.offer)
+  require village != home and every earlier in round.stops { earlier.sale.village != village }
+  require is_permutation(stop.word.bytes + [stop.sale.offer.letter], round.word().bytes)
+  require words.is_word(stop.word)
+
+  claim follows(round.county, round.stops, stop)
+
+  words.one_letter_fewer(round.word(), stop.sale.offer.letter, stop.word)
 }
