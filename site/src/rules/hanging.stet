@@ -8,14 +8,30 @@ pub type Hanging { pub readonly onions: List<Onion>, pub readonly picked: Int = 
   claim 0 <= @picked <= @onions.size
 
 pub fn Hanging.new(word: Str) -> Hanging {
+  claim result.letters() == word.bytes and result.picked == 0
+
   Hanging { onions: List.filled_by(word.size, id => Onion { id, letter: word[id] }) }
 }
 
-pub fn Hanging.word(self) -> Text { @onions.map(onion => onion.letter).utf8_lossy() }
+pub fn Hanging.letters(self) -> List<u8> { @onions.map(onion => onion.letter) }
+
+pub fn Hanging.word(self) -> Text {
+  claim if @letters().all(letter => letter is 'a'..='z') { result.bytes == @letters() }
+
+  @letters().utf8_lossy()
+}
 
 pub fn Hanging.is_picked(self, id: Int) -> Bool { @onions[..@picked].any(onion => onion.id == id) }
 
 pub fn Hanging.take_off(edit self, letter: u8) {
+  claim if (old @letters()).has(letter) {
+    is_permutation(@letters() + [letter], old @letters())
+  } else {
+    @onions == old @onions
+  }
+
+  claim @picked == 0
+
   @picked = 0
   if @onions.find_last_where(onion => onion.letter == letter) is some(at) { _ = @onions.remove(at) }
 }
@@ -44,10 +60,16 @@ pub fn Hanging.pick_letter(edit self, letter: u8) -> Bool {
 }
 
 pub fn Hanging.put_back_last(edit self) {
+  claim @onions == old @onions
+
   if @picked > 0 { @picked -= 1 }
 }
 
-pub fn Hanging.put_back_all(edit self) { @picked = 0 }
+pub fn Hanging.put_back_all(edit self) {
+  claim @onions == old @onions
+
+  @picked = 0
+}
 
 // Dragging an onion or shuffling them all starts the picking over.
 pub fn Hanging.move(edit self, id: Int, to: Size) {
