@@ -6,6 +6,7 @@ import ./advice
 import ./rules/almanac { MapNumber }
 import ./rules/hanging { Hanging }
 import ./rules/position { Sale }
+import ./rules/progress
 import ./rules/round { Round, Stop }
 import ./rules/words
 import ./saving
@@ -26,7 +27,7 @@ var fruitless: List<u8> = []
 
 pub live puzzle = almanac.puzzle(@number)
 pub live county = @puzzle.best.county
-pub var round = saving.resume(@number, @county)
+pub var round = progress.resume(saving.played, @puzzle)
 pub live position = @round.position()
 pub live can_sell_more = @position.can_sell_more(@county)
 pub live is_stranded = not @can_sell_more and not @position.is_next_to_home(@county)
@@ -54,7 +55,7 @@ fn linked_number() -> MapNumber? {
 
 pub fn open_map(map: MapNumber) {
   @number = map
-  @round = saving.resume(map, @county)
+  @round = progress.resume(saving.played, @puzzle)
   router.replace("?map={map}")
   begin_day()
 }
@@ -67,7 +68,7 @@ fn begin_day() {
 }
 
 fn save_and_begin_day() {
-  saving.save(@number, @puzzle, @round)
+  saving.save(@puzzle, @round)
   begin_day()
 }
 

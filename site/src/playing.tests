@@ -1,5 +1,7 @@
 // Helpers for the page tests, which mostly play map 8. Its onions spell PARTICLES.
 import test_tabs { BrowserTab, css, open_tab }
+import ./rules/county { County }
+import ./rules/position { Sale }
 
 pub fn open_map_8() -> BrowserTab { open_tab("/?map=8") }
 
@@ -13,6 +15,12 @@ pub fn remark(tab: BrowserTab) -> Text { tab.texts(css(".remark")).join("") }
 
 pub fn type_letters(tab: BrowserTab, letters: Str) {
   for letter in letters.chars { tab.press("{letter}") }
+}
+
+// As in "P at Gravy Hill for 4p".
+pub fn sale_label(county: County, sale: Sale) -> Text {
+  letter = "{Char(sale.offer.letter)}".upper_ascii()
+  "{letter} at {county.places[sale.village].name} for {sale.offer.price}p"
 }
 
 pub fn spend_night(tab: BrowserTab, sale: Str, word: Str) {

@@ -1,5 +1,5 @@
-import test_tabs
-import ./playing { diary, heading, onions, open_map_8, spend_night }
+import test_tabs { css, open_tab }
+import ./playing { diary, heading, onions, open_map_8, sale_label, spend_night }
 
 with test_tabs
 
@@ -44,4 +44,48 @@ test "two tabs each play their own round, and the one saved last is resumed" {
   expect onions(first) == "ARTICLES" and onions(second) == "PARTICLE"
   second.reload()
   expect diary(second, 3) == ["PARTICLES", "ARTICLES"]
+}
+
+test "two tabs on different maps don't save over each other" {
+  (first, second) = (open_map_8(), open_tab("/?map=9"))
+  spend_night(first, "P at Gravy Hill for 4p", "recitals")
+  best = almanac.puzzle(9).best
+  spend_night(second, sale_label(best.county, best.stops[0].sale), best.stops[0].word)
+  spend_night(first, "C at Stockpot for 9p", "saltier")
+  first.reload()
+  second.reload()
+  expect diary(first, 3) == ["PARTICLES", "RECITALS", "SALTIER"]
+  expect diary(second, 3) == ["TRADESMEN", best.stops[0].word.upper_ascii()]
+}
+
+// This is what the first version of the page saved.
+const first_version = `[{"map":8,"stops":[`
+  + `{"sale":{"village":2,"offer":{"letter":112,"price":4}},"word":"articles"},`
+  + `{"sale":{"village":5,"offer":{"letter":99,"price":9}},"word":"realist"}],`
+  + `"is_home":true,"score":{"takings":13,"possible":55}}]`
+
+test "a round and a score that the first version saved still come back" {
+  tab = open_map_8()
+  tab.store(:local, "onion-rounds", first_version)
+  tab.reload()
+  expect diary(tab, 3) == ["PARTICLES", "ARTICLES", "REALIST"]
+  expect tab.texts(css(".turn dd")) == ["13p", "55p"]
+  tab.click("Map 8")
+  expect tab.is_visible("13p of 55p")
+}
+
+test "a saved price that the village doesn't pay can't be brought home" {
+  tab = open_map_8()
+  tab.store(:local, "onion-rounds", first_version.replace(`"price":9`, `"price":8`))
+  tab.reload()
+  expect heading(tab) == "Day 2: leaving Gravy Hill"
+}
+
+test "saved text that can't be read starts a fresh round, which is then saved" {
+  tab = open_map_8()
+  tab.store(:local, "onion-rounds", first_version.first_bytes(40))
+  tab.reload()
+  spend_night(tab, "S at Great Wobble for 9p", "particle")
+  tab.reload()
+  expect diary(tab, 3) == ["PARTICLES", "PARTICLE"]
 }

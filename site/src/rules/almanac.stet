@@ -11,8 +11,11 @@ pub const map_count = 366
 pub type MapNumber = Int where 1 <= it <= map_count, "There’s no map with that number."
 
 // A map, which is `best.county`, can only be handed to the page along with its complete round.
-pub type Puzzle { pub readonly best: Round }
+pub type Puzzle { pub readonly number: MapNumber, pub readonly best: Round }
   claim @best.is_complete() and planner.is_unbeatable(@best)
+  claim @best.county.starting_word == starting_word(@number)
+
+pub spec fn Puzzle.is_map_of(self, round: Round) -> Bool { identical(round.county, @best.county) }
 
 const village_names: List<Text> = [
   "Much Weeping", "Shallot Cross", "Nether Pickle", "Chive End", "Leek St Mary", "Tearby",
@@ -33,10 +36,12 @@ pub fn next_map(number: MapNumber) -> MapNumber { number % map_count + 1 }
 
 // Proposes maps until one is good. A test shows that this ends for every number.
 pub fn puzzle(number: MapNumber) -> Puzzle {
+  claim result.number == number
+
   var rng = random.new(number)
   loop {
     best = planner.best_round(propose(starting_word(number), edit rng)) else continue
-    if best.is_complete() and needs_no_uncommon_word(best) { return Puzzle { best } }
+    if best.is_complete() and needs_no_uncommon_word(best) { return Puzzle { number, best } }
   }
 }
 

@@ -3,7 +3,7 @@ import test_tabs { BoundingBox, BrowserTab, css, open_tab }
 import ../playing { heading, open_map_8, spend_night }
 import ../rules/almanac { MapNumber, map_count }
 import ../rules/county { County }
-import ../saving { Progress }
+import ../rules/progress { Progress }
 
 with test_tabs
 

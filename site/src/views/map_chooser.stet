@@ -4,7 +4,8 @@ import extra/data_table { column }
 import widgets/dialog { Dialog }
 import ../game
 import ../rules/almanac { MapNumber, map_count }
-import ../saving { Progress }
+import ../rules/progress { Progress }
+import ../saving
 
 data Line { map: MapNumber, word: Text, result: Text }
 pub Line is fields.Fields
