@@ -4,20 +4,12 @@ import router
 import widgets/dialog
 import ./advice
 import ./rules/almanac { MapNumber }
-import ./rules/hanging { Hanging }
+import ./rules/play { Play }
 import ./rules/position { Sale }
-import ./rules/progress
-import ./rules/round { Round, Stop }
-import ./rules/words
 import ./saving
 import ./wording { capital }
 
-// A sale isn't part of the round until the onions that it leaves have been hung in a word.
-pub data Evening { sale: Sale, hanging: Hanging, hints: Size = 0 }
-
-pub var number = linked_number() else todays_number()
-pub var evening: Evening? = none
-pub var is_showing_best = false
+var play = Play.resume(saving.played, almanac.puzzle(linked_number() else todays_number()))
 
 // The answer to the player's last move, if it needed one.
 pub var remark = ""
@@ -25,9 +17,12 @@ pub var remark = ""
 // Letters that the player has tried to sell today, and found to leave no word.
 var fruitless: List<u8> = []
 
-pub live puzzle = almanac.puzzle(@number)
+pub live puzzle = @play.puzzle
+pub live round = @play.round
+pub live evening = @play.evening
+pub live is_showing_best = @play.is_showing_best
+pub live number = @puzzle.number
 pub live county = @puzzle.best.county
-pub var round = progress.resume(saving.played, @puzzle)
 pub live position = @round.position()
 pub live can_sell_more = @position.can_sell_more(@county)
 pub live is_stranded = not @can_sell_more and not @position.is_next_to_home(@county)
@@ -54,21 +49,18 @@ fn linked_number() -> MapNumber? {
 }
 
 pub fn open_map(map: MapNumber) {
-  @number = map
-  @round = progress.resume(saving.played, @puzzle)
+  @play = Play.resume(saving.played, almanac.puzzle(map))
   router.replace("?map={map}")
   begin_day()
 }
 
 fn begin_day() {
-  @evening = none
   @remark = ""
   @fruitless = []
-  @is_showing_best = false
 }
 
 fn save_and_begin_day() {
-  saving.save(@puzzle, @round)
+  saving.save(@play)
   begin_day()
 }
 
@@ -83,45 +75,39 @@ pub fn can_try(sale: Sale) -> Bool {
 
 pub fn sell(sale: Sale) {
   if not can_try(sale) { return }
-  letter = sale.offer.letter
-  if @position.after(@county, sale) is none {
-    @fruitless.push(letter)
-    @remark = "Without that {capital(letter)}, the rest spell nothing in the word book."
-    return
+  if @play.sell(sale) {
+    @remark = ""
+  } else {
+    @fruitless.push(sale.offer.letter)
+    @remark = "Without that {capital(sale.offer.letter)}, the rest spell nothing in the word book."
   }
-
-  var hanging = Hanging(@round.word())
-  hanging.take_off(letter)
-  @evening = Evening { sale, hanging }
-  @remark = ""
 }
 
 pub fn ask_the_way() { @remark = advice.directions(@round) }
 
 pub fn cancel_sale() {
-  @evening = none
+  @play.cancel_sale()
   @remark = ""
 }
 
 pub fn toggle_onion(id: Int) {
-  if edit @evening is some(evening) { evening.hanging.toggle(id) }
+  @play.toggle_onion(id)
   @remark = ""
 }
 
 pub fn pick_letter(letter: u8) {
-  if edit @evening is some(evening) {
-    is_picked = evening.hanging.pick_letter(letter)
-    @remark = if is_picked { "" } else { "There’s no {capital(letter)} left to pick." }
-  }
+  if @evening is none { return }
+  is_picked = @play.pick_letter(letter)
+  @remark = if is_picked { "" } else { "There’s no {capital(letter)} left to pick." }
 }
 
 pub fn put_back_letter() {
-  if edit @evening is some(evening) { evening.hanging.put_back_last() }
+  @play.put_back_letter()
   @remark = ""
 }
 
 pub fn move_onion(id: Int, to: Size) {
-  if edit @evening is some(evening) { evening.hanging.move(id, to) }
+  @play.move_onion(id, to)
   @remark = ""
 }
 
@@ -131,22 +117,16 @@ pub fn shuffle_onions() {
 }
 
 pub fn reveal_letter() {
-  if edit @evening is some(evening) {
-    word = words.spelled_by(words.letters_of(evening.hanging.word())).first() else return
-    evening.hints += 1
-    start = word.first_bytes(evening.hints)
-    evening.hanging.put_back_all()
-    for letter in start.bytes { _ = evening.hanging.pick_letter(letter) }
-    @remark = "One word {if start == word { "is" } else { "begins with" }} {start.upper_ascii()}."
-  }
+  hint = @play.reveal_letter() else return
+  verb = if hint.is_whole_word { "is" } else { "begins with" }
+  @remark = "One word {verb} {hint.start.upper_ascii()}."
 }
 
 pub fn write_word() {
-  tonight = @evening else return
-  stop = Stop { sale: tonight.sale, word: tonight.hanging.word() }
-  @round.stop_at(stop) catch :not_a_word {
-    @remark = "{stop.word.upper_ascii()} isn’t in the word book."
-    if edit @evening is some(evening) { evening.hanging.put_back_all() }
+  if @evening is none { return }
+  @play.write_word() catch :not_a_word {
+    @remark = "{@on_handlebars.upper_ascii()} isn’t in the word book."
+    @play.put_back_all()
     return
   }
 
@@ -155,17 +135,17 @@ pub fn write_word() {
 
 pub fn turn_back() {
   if @round.is_home or @round.stops.is_empty() { return }
-  @round.turn_back()
+  @play.turn_back()
   save_and_begin_day()
 }
 
 pub action ride_home() {
   skip if running
 
-  if not @round.can_ride_home() or @evening is not none { return }
+  if not @play.can_ride_home() { return }
   onions = @round.word().size
   if onions > 1 and not await confirm_early_end(onions) { return }
-  @round.ride_home()
+  @play.ride_home()
   save_and_begin_day()
 }
 
@@ -179,8 +159,8 @@ fn confirm_early_end(onions: Int) -> Bool {
 }
 
 pub fn start_again() {
-  @round = Round(@county)
+  @play.start_again()
   save_and_begin_day()
 }
 
-pub fn toggle_best() { @is_showing_best = @round.is_home and not @is_showing_best }
+pub fn toggle_best() { @play.toggle_best() }

@@ -1,5 +1,6 @@
 import test_tabs { css, open_tab }
 import ./playing { diary, heading, onions, open_map_8, sale_label, spend_night }
+import ./rules/almanac
 
 with test_tabs
 

@@ -29,6 +29,8 @@ const offers_per_village = 3
 const planting_tries = 400
 
 pub fn starting_word(number: MapNumber) -> Text {
+  claim words.is_lower_case(result.bytes)
+
   words.starting_words[(number - 1) % words.starting_words.size]
 }
 

@@ -1,4 +1,5 @@
 // The onions on the handlebars, in the order that the player has hung them.
+import ./words
 
 // The id tells apart two onions that have the same letter.
 pub data Onion { key id: Int, letter: u8 }
@@ -16,7 +17,7 @@ pub fn Hanging.new(word: Str) -> Hanging {
 pub fn Hanging.letters(self) -> List<u8> { @onions.map(onion => onion.letter) }
 
 pub fn Hanging.word(self) -> Text {
-  claim if @letters().all(letter => letter is 'a'..='z') { result.bytes == @letters() }
+  claim if words.is_lower_case(@letters()) { result.bytes == @letters() }
 
   @letters().utf8_lossy()
 }
@@ -38,7 +39,7 @@ pub fn Hanging.take_off(edit self, letter: u8) {
 
 // Makes an onion the next letter of the word, or puts it back if it was already picked.
 pub fn Hanging.toggle(edit self, id: Int) {
-  claim is_permutation(@onions, old @onions)
+  claim is_permutation(@onions, old @onions) and is_permutation(@letters(), old @letters())
 
   at = @onions.find_where(onion => onion.id == id) else return
   if at < @picked {
@@ -52,7 +53,7 @@ pub fn Hanging.toggle(edit self, id: Int) {
 
 // Returns false if no onion that's left to pick has this letter.
 pub fn Hanging.pick_letter(edit self, letter: u8) -> Bool {
-  claim is_permutation(@onions, old @onions)
+  claim is_permutation(@onions, old @onions) and is_permutation(@letters(), old @letters())
 
   onion = @onions[@picked..].first_where(other => other.letter == letter) else return false
   @toggle(onion.id)
@@ -73,7 +74,7 @@ pub fn Hanging.put_back_all(edit self) {
 
 // Dragging an onion or shuffling them all starts the picking over.
 pub fn Hanging.move(edit self, id: Int, to: Size) {
-  claim is_permutation(@onions, old @onions)
+  claim is_permutation(@onions, old @onions) and is_permutation(@letters(), old @letters())
 
   from = @onions.find_where(onion => onion.id == id) else return
   if to < @onions.size { shift(edit @onions, from, to) }

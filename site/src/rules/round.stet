@@ -112,3 +112,13 @@ pub proof fn every_fair_stop_is_accepted(round: Round, stop: Stop) {
 
   words.one_letter_fewer(round.word(), stop.sale.offer.letter, stop.word)
 }
+
+pub proof fn words_stay_lower_case(round: Round, nights: Int) {
+  require words.is_lower_case(round.county.starting_word.bytes) and 0 <= nights <= round.stops.size
+  claim words.is_lower_case(word_after(round.county, round.stops[..nights]).bytes)
+
+  if nights > 0 {
+    words_stay_lower_case(round, nights - 1)
+    every_stop_keeps_the_rules(round, nights - 1)
+  }
+}

@@ -19,6 +19,8 @@ fn by_letters(text: Str) -> Map<List<u8>, List<Text>> {
   groups
 }
 
+pub spec fn is_lower_case(letters: [u8]) -> Bool { letters.all(letter => letter is 'a'..='z') }
+
 // A word's letters in alphabetical order, which it shares with its anagrams.
 pub fn letters_of(word: Str) -> List<u8> { word.bytes.sorted() }
 

@@ -1,6 +1,7 @@
 // At night, the player hangs the onions that are left in a word.
 import icons { Icon }
-import ../game { Evening }
+import ../game
+import ../rules/play { Evening }
 import ../rules/words
 import ../wording { capital }
 

@@ -1,0 +1,167 @@
+// A map as it's being played. The page keeps one of these, so no handler can break its claims.
+import ./almanac { Puzzle }
+import ./hanging { Hanging }
+import ./position { Sale }
+import ./progress { Progress }
+import ./round { Round, Stop, words_stay_lower_case }
+import ./words
+
+// A sale isn't part of the round until the onions that it leaves have been hung in a word.
+pub data Evening { sale: Sale, hanging: Hanging, hints: Size = 0 }
+
+pub type Play {
+  pub readonly puzzle: Puzzle,
+  pub readonly round: Round,
+  pub readonly evening: Evening? = none,
+  pub readonly is_showing_best: Bool = false,
+}
+  claim @puzzle.is_map_of(@round)
+  // The best round isn't given away before the player is home.
+  claim if @is_showing_best { @round.is_home }
+  // Tonight's sale is a legal one, and the onions are the last word less exactly the letter sold.
+  claim if @evening is some(tonight) {
+    not @round.is_home
+      and @round.position().after(@round.county, tonight.sale) is not none
+      and is_permutation(
+        tonight.hanging.letters() + [tonight.sale.offer.letter],
+        @round.word().bytes,
+      )
+  }
+
+// Nobody comes home with more than the "Best possible" that's set beside their takings.
+pub proof fn best_is_never_beaten(play: Play) {
+  claim if play.round.is_home { play.round.takings() <= play.puzzle.best.takings() }
+}
+
+pub fn Play.resume(played: [Progress], take puzzle: Puzzle) -> Play {
+  claim identical(result.puzzle, puzzle) and result.round == progress.resume(played, puzzle)
+  claim result.evening is none and not result.is_showing_best
+
+  Play { round: progress.resume(played, puzzle), puzzle }
+}
+
+spec fn Play.has_same_round(self, other: Play) -> Bool {
+  identical(@puzzle, other.puzzle) and identical(@round, other.round)
+}
+
+// Begins the night. Returns false if the sale can't be made, or would leave no word.
+pub fn Play.sell(edit self, sale: Sale) -> Bool {
+  spec is_day = old @evening is none and not old @round.is_home
+  claim result == (is_day and @round.position().after(@round.county, sale) is not none)
+  claim if result { @evening?.sale == sale } else { identical(self, old self) }
+  claim @has_same_round(old self)
+
+  if @evening is not none or @round.is_home { return false }
+  if @round.position().after(@round.county, sale) is none { return false }
+  var hanging = Hanging(@round.word())
+  hanging.take_off(sale.offer.letter)
+  @evening = Evening { sale, hanging }
+  true
+}
+
+pub fn Play.cancel_sale(edit self) {
+  claim @evening is none and @has_same_round(old self)
+
+  @evening = none
+}
+
+pub fn Play.toggle_onion(edit self, id: Int) {
+  claim @has_same_round(old self)
+
+  if edit @evening is some(tonight) { tonight.hanging.toggle(id) }
+}
+
+// Returns false if no onion that's left to pick has this letter.
+pub fn Play.pick_letter(edit self, letter: u8) -> Bool {
+  claim @has_same_round(old self)
+
+  if edit @evening is some(tonight) { tonight.hanging.pick_letter(letter) } else { false }
+}
+
+pub fn Play.put_back_letter(edit self) {
+  claim @has_same_round(old self)
+
+  if edit @evening is some(tonight) { tonight.hanging.put_back_last() }
+}
+
+pub fn Play.put_back_all(edit self) {
+  claim @has_same_round(old self)
+
+  if edit @evening is some(tonight) { tonight.hanging.put_back_all() }
+}
+
+pub fn Play.move_onion(edit self, id: Int, to: Size) {
+  claim @has_same_round(old self)
+
+  if edit @evening is some(tonight) { tonight.hanging.move(id, to) }
+}
+
+pub data Hint { start: Text, is_whole_word: Bool }
+
+// Picks one more letter of a word than the last hint did.
+pub fn Play.reveal_letter(edit self) -> Hint? {
+  claim @has_same_round(old self)
+
+  edit tonight = try @evening
+  word = try words.spelled_by(words.letters_of(tonight.hanging.word())).first()
+  tonight.hints += 1
+  start = word.first_bytes(tonight.hints)
+  @put_back_all()
+  for letter in start.bytes { _ = @pick_letter(letter) }
+  Hint { start, is_whole_word: start == word }
+}
+
+// Ends the night, if the onions spell a word. Nothing else can hold the seller up.
+pub fn Play.write_word(edit self) {
+  claim if old @evening is some(tonight) {
+    stop = Stop { sale: tonight.sale, word: tonight.hanging.word() }
+    succeeds == words.is_word(stop.word)
+      and if succeeds {
+        @round.stops == old @round.stops + [stop] and @evening is none
+      }
+  }
+
+  claim if fails or old @evening is none { identical(self, old self) }
+  claim identical(@puzzle, old @puzzle) and @round.is_home == old @round.is_home
+
+  tonight = @evening else return
+  proof words_stay_lower_case(@round, @round.stops.size)
+  proof words.one_letter_fewer(@round.word(), tonight.sale.offer.letter, tonight.hanging.word())
+  @round.stop_at(Stop { sale: tonight.sale, word: tonight.hanging.word() })
+  @evening = none
+}
+
+// Takes back the last night that was written down, and any sale since.
+pub fn Play.turn_back(edit self) {
+  spec nights = old @round.stops
+  claim @round.stops == if @round.is_home { nights } else { nights[..max(nights.size - 1, 0)] }
+  claim identical(@puzzle, old @puzzle) and @round.is_home == old @round.is_home
+  claim @evening is none
+
+  @evening = none
+  @round.turn_back()
+}
+
+pub fn Play.can_ride_home(self) -> Bool { @evening is none and @round.can_ride_home() }
+
+pub fn Play.ride_home(edit self) {
+  claim @round.is_home == (old @round.is_home or old @can_ride_home())
+  claim identical(@puzzle, old @puzzle) and @round.stops == old @round.stops
+
+  if @can_ride_home() { @round.ride_home() }
+}
+
+pub fn Play.start_again(edit self) {
+  claim identical(@puzzle, old @puzzle) and @evening is none
+  claim @round.stops.is_empty() and not @round.is_home
+
+  @round = Round(@puzzle.best.county)
+  @evening = none
+  @is_showing_best = false
+}
+
+pub fn Play.toggle_best(edit self) {
+  claim @has_same_round(old self)
+
+  @is_showing_best = @round.is_home and not @is_showing_best
+}
