@@ -3,6 +3,7 @@ import site
 import widgets/dialog
 import ./game
 import ./keys
+import ./saving
 import ./views/county_map { CountyMap }
 import ./views/day { Day }
 import ./views/diary { Diary }
@@ -13,6 +14,9 @@ import ./views/map_chooser { MapChooser }
 import ./views/night { Night }
 
 const config = site.Config { base: "./" }
+
+// No handler can go around the proved way of recording a round.
+claim never uses Storage.set except [saving.save]
 
 view Page() {
   <div class="page light" on.keydown={keys.press(event)}>
