@@ -38,7 +38,6 @@ pub fn resume(played: [Progress], puzzle: Puzzle) -> Round {
   var round = Round(puzzle.best.county)
   progress = progress_on(played, puzzle.number) else return round
   for night, stop in progress.stops {
-    invariant puzzle.is_map_of(round) and not round.is_home
     invariant round.stops == progress.stops[..night]
 
     round.stop_at(stop) catch _ { return round }

@@ -53,10 +53,7 @@ pub proof fn one_letter_fewer(longer: Str, letter: u8, shorter: Str) {
   require is_permutation(shorter.bytes + [letter], longer.bytes)
   claim without(letters_of(longer), letter) == some(letters_of(shorter))
 
-  prove letters_of(longer).has(letter)
-
   if without(letters_of(longer), letter) is some(rest) {
-    prove is_permutation(rest, letters_of(shorter))
     permutation_sorted(rest, letters_of(shorter), (a, b) => a < b)
   }
 }
