@@ -36,37 +36,55 @@ site/src/rules/published_maps.txt has a line for each map, and a test lists any 
 
 If it fails, take the change back, unless you mean to replace those maps. Then copy their new lines
 from the failure into that file. A saved round on one is kept only as far as it's still legal, and a
-saved score goes on showing the old map's figures.
+saved score goes on showing the old map's figures. Taking a word out of the book also cuts short any
+saved round that used it, even if no map changes.
 
 ## The rules that it keeps
 
 **Proved,** in site/src/rules:
 
-- Every stop is down a road from the last, and removes exactly one letter, which that village wants,
-  at that village's price. The letters that are left make a word that the book accepts.
-- No village buys twice, and a round only ends in a village that has a road home.
-- No round that the game accepts brings home more than the best possible takings, and the best round
-  is itself one that the game accepts, on the same map and with the same book.
-- The check behind "Stranded" finds no sale only when the game would accept none.
-- Picking or moving an onion never loses, adds or changes one.
+| The rule | In | Where the proof stops |
+|-|-|-|
+| Every stop is down a road from the last, and removes exactly one letter, which that village wants, at that village's price. The rest make a word that the book accepts. No village buys twice. Until a round is home, it accepts every stop that keeps these rules. | round | Which words the book accepts is only tested, and so is which sales the page offers. |
+| Riding home ends the round just when there's a road home, and changes nothing else. Turning back takes away just the last night and its money, and does nothing once the round is home. | round, play | Asking before an early ride home is only tested. |
+| The onions hung at night are the last word less exactly the letter sold, however they're picked, moved or hinted at. The night can be written down just when they spell a word, and is recorded with that sale and that word. | hanging, play | Where a picked or dragged onion lands, and what a hint says, are only tested. |
+| No round brings home more than the best possible takings, and the best round is itself one that the game accepts, on the same map and with the same book. | planner | The wording of "Ask the way" is only tested. |
+| The round being played is always on the same map as the best round that it's compared with, so the player never beats it. "Show the best round" can't be on before they're home. | play | That the page draws those two rounds' figures, and opens the map that was asked for, is only tested. |
+| A round that's recorded and then resumed has the same stops, and is still home or still out. The record reads back from JSON unchanged. Whatever was saved, the round that's resumed keeps the rules. | progress | That the page saves after each move, and resumes when it opens a map, is only tested. A sale whose word hasn't been written down isn't saved. |
+| Recording a round leaves every other map's round and score alone. A score is replaced just when a round brings home more. | progress | A saved score is trusted, and isn't played through again. If two tabs save within a few milliseconds, the browser can lose one save. |
+| The check behind "Stranded" finds no sale only when the game would accept none. | position | Showing it is only tested. |
 
-**Checked on every call:** each map has a complete round, which comes home with one onion. The almanac
-proposes maps until one passes. That it gets there is only tested, for all 366 numbers.
+The page holds its game in one `Play`, so no handler can break these. The compiler also checks that
+no handler writes to the browser's storage except through `saving.save`.
 
-**Only tested:**
+**Checked on every call:** each map has a complete round, which comes home with one onion, and its
+best takings need no uncommon word. The almanac proposes maps until one passes. That it gets there is
+only tested, for all 366 numbers.
 
-- The book accepts every word in its two lists.
-- The game doesn't refuse sales that it should allow. On all 366 maps, a separate plain model of the
-  rules finds the same best takings.
+**Only tested,** on all 366 maps:
+
+- Each number still gives the villages, roads, prices and best takings that were published.
+- A separate plain model of the rules finds the same best takings.
 - Every map starts with nine onions, its roads run both ways, and every village can be reached.
-- Everything that the page shows or does: the map, the diary, the final figures, hints, saving, the
-  keyboard, dragging and touch.
+- The page draws just that map's villages, prices and roads, resumes a finished round on it, and shows
+  its best takings.
+
+**Only tested,** by examples and random play:
+
+- The book accepts every word in its two lists, and refuses a few that aren't there.
+- On eight maps, the onions, the diary and the final figures follow a plain model through random
+  moves, reloads and changes of map.
+- On three maps, each price tag hangs under its village's name, clear of the other tags, and a screen
+  reader is told the right prices and roads.
+- A round that the page's first version saved comes back, and two tabs on different maps keep both.
+- Everything else that the page shows or does: the ridden route, hints, the keyboard, dragging and
+  touch.
 
 ## The code
 
 | In site/src | |
 |-|-|
-| rules/ | The word book, a round, the planner and the map maker, with no vars or views |
+| rules/ | The word book, a round, the planner, the map maker, the game in play and what's saved, with no vars or views |
 | game.stet, saving.stet, keys.stet | The page's state, and what the player can do to it |
 | views/ | The map, the seller, the day, the night, the diary and the dialogs |
 
