@@ -1,5 +1,5 @@
 import test_tabs { css, open_tab }
-import ./playing { diary, heading, onions, open_map_8, sale_label, spend_night }
+import ./playing { diary, heading, onions, open_map_8, ride_to_sageford, sale_label, spend_night }
 import ./rules/almanac
 
 with test_tabs
@@ -45,6 +45,18 @@ test "two tabs each play their own round, and the one saved last is resumed" {
   expect onions(first) == "ARTICLES" and onions(second) == "PARTICLE"
   second.reload()
   expect diary(second, 3) == ["PARTICLES", "ARTICLES"]
+}
+
+test "a tab that was left open doesn't erase the nights that were played in another" {
+  (left_open, other) = (open_map_8(), open_map_8())
+  spend_night(left_open, "S at Great Wobble for 9p", "particle")
+  other.reload()
+  other.click("Turn back a day")
+  ride_to_sageford(other)
+  other.close()
+  left_open.click("Turn back a day")
+  left_open.reload()
+  expect heading(left_open) == "Day 7: leaving Broth Abbas"
 }
 
 test "two tabs on different maps don't save over each other" {
