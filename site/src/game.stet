@@ -59,8 +59,11 @@ fn begin_day() {
   @fruitless = []
 }
 
-fn save_and_begin_day() {
-  saving.save(@play)
+// Every move that changes the round goes through here, so that it's saved.
+fn make_move<E>(move: fn(edit Play) fails E) fails E {
+  before = copy @round
+  move(edit @play)
+  saving.save(before, @play)
   begin_day()
 }
 
@@ -124,19 +127,15 @@ pub fn reveal_letter() {
 
 pub fn write_word() {
   if @evening is none { return }
-  @play.write_word() catch :not_a_word {
+  make_move(play => play.write_word()) catch :not_a_word {
     @remark = "{@on_handlebars.upper_ascii()} isn’t in the word book."
     @play.put_back_all()
-    return
   }
-
-  save_and_begin_day()
 }
 
 pub fn turn_back() {
   if @round.is_home or @round.stops.is_empty() { return }
-  @play.turn_back()
-  save_and_begin_day()
+  make_move(play => play.turn_back())
 }
 
 pub action ride_home() {
@@ -145,8 +144,7 @@ pub action ride_home() {
   if not @play.can_ride_home() { return }
   onions = @round.word().size
   if onions > 1 and not await confirm_early_end(onions) { return }
-  @play.ride_home()
-  save_and_begin_day()
+  make_move(play => play.ride_home())
 }
 
 fn confirm_early_end(onions: Int) -> Bool {
@@ -158,9 +156,6 @@ fn confirm_early_end(onions: Int) -> Bool {
   )
 }
 
-pub fn start_again() {
-  @play.start_again()
-  save_and_begin_day()
-}
+pub fn start_again() { make_move(play => play.start_again()) }
 
 pub fn toggle_best() { @play.toggle_best() }

@@ -65,7 +65,7 @@ fn play_night(tab: BrowserTab, edit model: Model, edit rng: Rng) {
   model.route.push(sale.village)
 }
 
-fn make_move(tab: BrowserTab, edit model: Model, edit rng: Rng) {
+fn play_move(tab: BrowserTab, edit model: Model, edit rng: Rng) {
   if model.is_home {
     tab.click("Ride it again")
     model.go_back_to(0)
@@ -97,7 +97,7 @@ test "the page agrees with a plain model, across reloads and changes of map" wit
   var rng = random.new(first), models = [Model(first), Model(second)], current = 0
   tab = open_tab("/?map={first}")
   for _ in 0..70 {
-    make_move(tab, edit models[current], edit rng)
+    play_move(tab, edit models[current], edit rng)
     expect_shown(tab, models[current])
     if current == 0 and models[0].is_home {
       tab.click("Next map")
@@ -108,5 +108,16 @@ test "the page agrees with a plain model, across reloads and changes of map" wit
     }
 
     expect_shown(tab, models[current])
+  }
+}
+
+test "tabs on one map share one round, whichever of them makes each move" with test_tabs {
+  set_time_limit(5m)
+  map: MapNumber = each(8, 100)
+  var rng = random.new(map), model = Model(map)
+  tabs = [open_tab("/?map={map}"), open_tab("/?map={map}")]
+  for _ in 0..30 {
+    play_move(tabs[rng.below(2)], edit model, edit rng)
+    for tab in tabs { expect_shown(tab, model) }
   }
 }

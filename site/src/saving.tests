@@ -87,6 +87,24 @@ test "a round and a score that the first version saved still come back" {
   expect tab.is_visible("13p of 55p")
 }
 
+// A tab that's asleep in the background doesn't hear what the others save.
+test "no move from a tab that has missed a save can replace it" {
+  tab = open_map_8()
+  spend_night(tab, "P at Great Wobble for 8p", "articles")
+  (earlier_clicks, move): (List<Text>, Text) = each(
+    ([], "Turn back a day"),
+    (["Sell S at Sageford for 2p"], "Write it in the diary"),
+    (["Ride home early"], "End the round"),
+    (["Ride home early", "End the round"], "Ride it again"),
+  )
+  for target in earlier_clicks { tab.click(target) }
+  tab.store(:local, "onion-rounds", first_version, is_heard: false)
+  tab.click(move)
+  expect diary(tab, 3) == ["PARTICLES", "ARTICLES", "REALIST"]
+  tab.reload()
+  expect diary(tab, 3) == ["PARTICLES", "ARTICLES", "REALIST"]
+}
+
 test "a saved price that the village doesn't pay can't be brought home" {
   tab = open_map_8()
   tab.store(:local, "onion-rounds", first_version.replace(`"price":9`, `"price":8`))

@@ -47,8 +47,13 @@ pub fn resume(played: [Progress], puzzle: Puzzle) -> Round {
   round
 }
 
-pub fn record(edit played: List<Progress>, puzzle: Puzzle, round: Round) {
-  claim if puzzle.is_map_of(round) { resume(played, puzzle) == round }
+// Records a move, which turned the round `before` into `round`.
+pub fn record(edit played: List<Progress>, puzzle: Puzzle, before: Round, round: Round) {
+  // A saved round is only changed by a move that was made from that very round.
+  spec is_behind =
+    progress_on(old played, puzzle.number) is not none and resume(old played, puzzle) != before
+  claim if is_behind { identical(played, old played) }
+  claim if not is_behind and puzzle.is_map_of(round) { resume(played, puzzle) == round }
 
   // Playing one map never costs the player a round or a score on another.
   claim played.filter(other => other.map != puzzle.number)
@@ -59,7 +64,7 @@ pub fn record(edit played: List<Progress>, puzzle: Puzzle, round: Round) {
 
   // A score is only replaced by bringing more home.
   spec earlier = score_on(old played, puzzle.number)
-  claim if round.is_home and round.takings() > (earlier?.takings else 0) {
+  claim if not is_behind and round.is_home and round.takings() > (earlier?.takings else 0) {
     score_on(played, puzzle.number) is some(best)
       and best.takings == round.takings()
       and best.possible == puzzle.best.takings()
