@@ -21,8 +21,8 @@ It's a web page written in Stet, whose pages are experimental. It has only been 
   ride home early from any village that has a road there.
 
 There are 366 maps, one for each day of the year, and a link such as `?map=8` opens any of them. The
-browser remembers your round and your best takings on each. If two tabs play one map, it keeps the
-round that was saved last.
+browser remembers your round and your best takings on each. Tabs that have the same map open play
+the same round: each follows the other's moves, and drops a sale whose word it hadn't written down.
 
 The word book has about 3,250 words, which can all be made from the 18 starting words. It was
 compiled by hand, without a dictionary, so it's sure to lack some real words. Every map's best

@@ -6,6 +6,7 @@ import ./advice
 import ./rules/almanac { MapNumber }
 import ./rules/play { Play }
 import ./rules/position { Sale }
+import ./rules/progress
 import ./saving
 import ./wording { capital }
 
@@ -65,6 +66,23 @@ fn make_move<E>(move: fn(edit Play) fails E) fails E {
   move(edit @play)
   saving.save(before, @play)
   begin_day()
+
+  // If this tab had missed another's save, the move wasn't recorded.
+  catch_up()
+}
+
+// Tabs that have the same map open play the same round.
+task follow_other_tabs {
+  restart on saving.played
+
+  catch_up()
+}
+
+fn catch_up() {
+  if not progress.has_moved_on(saving.played, @puzzle, @round) { return }
+  @play = Play.resume(saving.played, @puzzle)
+  begin_day()
+  @remark = "This round has moved on in another tab."
 }
 
 // Whether a sale leaves a word is for the player to find out, so it isn't given away here.
@@ -142,9 +160,12 @@ pub action ride_home() {
   skip if running
 
   if not @play.can_ride_home() { return }
-  onions = @round.word().size
+  asked_about = copy @round
+  onions = asked_about.word().size
   if onions > 1 and not await confirm_early_end(onions) { return }
-  make_move(play => play.ride_home())
+
+  // Another tab may have moved the round on while the question was showing.
+  if @round == asked_about { make_move(play => play.ride_home()) }
 }
 
 fn confirm_early_end(onions: Int) -> Bool {

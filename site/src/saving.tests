@@ -1,5 +1,8 @@
 import test_tabs { css, open_tab }
-import ./playing { diary, heading, onions, open_map_8, ride_to_sageford, sale_label, spend_night }
+import ./playing {
+  diary, heading, onions, open_map_8, remark, ride_to_sageford, sale_label, spend_night,
+  type_letters,
+}
 import ./rules/almanac
 
 with test_tabs
@@ -37,14 +40,50 @@ test "a saved round that breaks the rules is cut short" {
   expect diary(tab, 3) == ["PARTICLES", "RECITALS"]
 }
 
-test "two tabs each play their own round, and the one saved last is resumed" {
+test "a tab follows the round that another has saved, and says so" {
   (first, second) = (open_map_8(), open_map_8())
   first.click("Sell P at Gravy Hill for 4p")
   spend_night(second, "S at Great Wobble for 9p", "particle")
-  first.click("Write it in the diary")
-  expect onions(first) == "ARTICLES" and onions(second) == "PARTICLE"
-  second.reload()
-  expect diary(second, 3) == ["PARTICLES", "ARTICLES"]
+  expect heading(first) == "Day 2: leaving Great Wobble" and onions(first) == "PARTICLE"
+  expect remark(first) == "This round has moved on in another tab." and remark(second) == ""
+}
+
+test "a yes to riding home doesn't end a round that has moved on since the question" {
+  (first, second) = (open_map_8(), open_map_8())
+  spend_night(first, "P at Gravy Hill for 4p", "recitals")
+  first.click("Ride home early")
+  spend_night(second, "C at Stockpot for 9p", "saltier")
+  first.click("End the round")
+  expect heading(first) == "Day 3: leaving Stockpot" and heading(second) == heading(first)
+}
+
+test "a half-made word outlasts another map's save, and the storage being cleared" {
+  tab = open_map_8()
+  spend_night(tab, "P at Gravy Hill for 4p", "recitals")
+  tab.click("Sell C at Stockpot for 9p")
+  type_letters(tab, "sal")
+  text = tab.stored(:local, "onion-rounds") else panic("a night was saved")
+  tab.store(
+    :local,
+    "onion-rounds",
+    each(some(text.replace(`[{"map":8`, `[{"map":9},{"map":8`)), none),
+  )
+  type_letters(tab, "tier")
+  tab.press("enter")
+  tab.reload()
+  expect diary(tab, 3) == ["PARTICLES", "RECITALS", "SALTIER"]
+}
+
+test "the round goes on while the storage is full, and is saved once there's room" {
+  tab = open_map_8()
+  spend_night(tab, "P at Gravy Hill for 4p", "recitals")
+  tab.set_storage_full(true)
+  spend_night(tab, "C at Stockpot for 9p", "saltier")
+  spend_night(tab, "I at Peel Green for 8p", "alters")
+  tab.set_storage_full(false)
+  spend_night(tab, "R at Sizzlewick for 7p", "stale")
+  tab.reload()
+  expect diary(tab, 3) == ["PARTICLES", "RECITALS", "SALTIER", "ALTERS", "STALE"]
 }
 
 test "a tab that was left open doesn't erase the nights that were played in another" {

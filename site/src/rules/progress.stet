@@ -47,6 +47,11 @@ pub fn resume(played: [Progress], puzzle: Puzzle) -> Round {
   round
 }
 
+// Whether another tab has saved a different round on this map.
+pub fn has_moved_on(played: [Progress], puzzle: Puzzle, round: Round) -> Bool {
+  progress_on(played, puzzle.number) is not none and resume(played, puzzle) != round
+}
+
 // Records a move, which turned the round `before` into `round`.
 pub fn record(edit played: List<Progress>, puzzle: Puzzle, before: Round, round: Round) {
   // A saved round is only changed by a move that was made from that very round.
@@ -72,6 +77,7 @@ pub fn record(edit played: List<Progress>, puzzle: Puzzle, before: Round, round:
     score_on(played, puzzle.number) == earlier
   }
 
+  if has_moved_on(played, puzzle, before) { return }
   map = puzzle.number
   var score = score_on(played, map)
   if round.is_home and round.takings() > (score?.takings else 0) {
