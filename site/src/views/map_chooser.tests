@@ -1,6 +1,6 @@
 import test_tabs { BrowserTab, css, open_tab }
 import time
-import ../playing { heading, onions, open_map_8, ride_to_sageford, spend_night }
+import ../playing { heading, onions, open_map_8, ride_to_sageford, spend_night, type_letters }
 
 with test_tabs
 
@@ -27,6 +27,14 @@ test "each map keeps its own round, and a half-made sale doesn't follow the play
   expect tab.texts(css("dialog tbody tr > *")) == ["No. 8", "PARTICLES", "Not home yet"]
   tab.click("No. 8")
   expect heading(tab) == "Day 2: leaving Gravy Hill" and onions(tab) == "RECITALS"
+}
+
+test "opening the map that's already open keeps tonight's sale and the letters so far" {
+  tab = open_map_8()
+  tab.click("Sell P at Gravy Hill for 4p")
+  type_letters(tab, "rec")
+  choose(tab, "8")
+  expect heading(tab) == "Night 1 at Gravy Hill" and onions(tab) == "RECATILS"
 }
 
 test "a number that isn't in the almanac opens nothing" {
