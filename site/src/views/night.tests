@@ -1,5 +1,8 @@
 import test_tabs { BrowserTab, css }
-import ../playing { heading, onions, open_map_8, prompt, remark }
+import ../playing {
+  heading, onions, open_map_8, prompt, remark, sale_label, spend_night, type_letters,
+}
+import ../rules/almanac
 
 with test_tabs
 
@@ -66,4 +69,33 @@ test "the seller can't ride home in the middle of a night" {
   tab = second_night()
   tab.click(css(".village.home"))
   expect tab.count(css("dialog")) == 0 and heading(tab) == "Night 2 at Stockpot"
+}
+
+test "nothing that leaves the player on the same night disturbs a half-made word" {
+  set_time_limit(120s)
+
+  // The tests' clock starts on the 60th day of the year.
+  tab = test_tabs.open_tab("/")
+  best = almanac.puzzle(60).best
+  spend_night(tab, sale_label(best.county, best.stops[0].sale), best.stops[0].word)
+  tab.click("Sell {sale_label(best.county, best.stops[1].sale)}")
+  word = best.stops[1].word
+  type_letters(tab, word.first_bytes(3))
+  shown = (heading(tab), onions(tab), tab.count(css(".waiting")))
+  detours: List<List<Text>> = [
+    ["How to play", "On your bike"],
+    ["Map 60", "Close"],
+    ["Map 60", "Open"],
+    ["Map 60", "Today’s map"],
+    ["Map 60", "No. 60"],
+    [css(".village.home")],
+    [css("[data-place='1'] > g:last-child .tag")],
+  ]
+
+  for clicks in detours {
+    for target in clicks { tab.click(target) }
+    expect (heading(tab), onions(tab), tab.count(css(".waiting"))) == shown
+  }
+
+  expect tab.count(css(".waiting")) == word.size - 3
 }
