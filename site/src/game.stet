@@ -50,8 +50,9 @@ fn linked_number() -> MapNumber? {
 }
 
 pub fn open_map(map: MapNumber) {
-  @play = Play.resume(saving.played, almanac.puzzle(map))
   router.replace("?map={map}")
+  if map == @number { return }
+  @play = Play.resume(saving.played, almanac.puzzle(map))
   begin_day()
 }
 
