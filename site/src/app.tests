@@ -1,5 +1,5 @@
-import test_tabs { css }
-import ./playing { onions, open_map_8, type_letters }
+import test_tabs { BrowserTab, css }
+import ./playing { onions, open_map_8, remark, type_letters }
 import ./rules/words
 
 with test_tabs
@@ -20,17 +20,36 @@ test "the help is right about its words, and keeps typing from the game" {
   expect onions(tab) == "SARTICLE"
 }
 
-test "it fits a small phone, where a finger can spell" {
+fn open_phone(width: Int, height: Int) -> BrowserTab {
   tab = test_tabs.open_blank_tab()
   tab.add_touch_screen()
-  tab.resize(340, 700)
+  tab.resize(width, height)
   tab.visit("/?map=8")
+  tab
+}
+
+test "it fits a small phone, where a finger can spell" {
+  tab = open_phone(340, 700)
   expect not tab.overflows_horizontally(css("html"))
   tab.tap(css("[data-place='2'] .tag", text: "P 4p"))
   expect tab.bounding_box(css(".onions")).y >= 0.0
   for letter in "RECITAL".chars { tab.tap(css(".hook", text: "{letter}")) }
   tab.tap("Write it in the diary")
   expect onions(tab) == "RECITALS" and not tab.overflows_horizontally(css("html"))
+}
+
+// The remark is inside the window, and the onions that stay at the top don't cover it.
+fn expect_remark_in_sight(tab: BrowserTab, window_height: Int) {
+  box = tab.bounding_box(css(".remark"))
+  expect remark(tab) != "" and not box.overlaps(tab.bounding_box(css(".handlebars")))
+  expect box.y >= 0.0 and box.y + box.height <= F64(window_height)
+}
+
+test "on a phone, a price tag that's refused says why where it can be seen" {
+  tab = open_phone(375, 553)
+  tab.scroll_by(css(".turn"), 0.0, 650.0)
+  tab.tap(css("[data-place='4'] .tag", text: "E 7p"))
+  expect_remark_in_sight(tab, 553)
 }
 
 test "pressing things at random never breaks the page" {
