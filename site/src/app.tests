@@ -52,6 +52,26 @@ test "on a phone, a price tag that's refused says why where it can be seen" {
   expect_remark_in_sight(tab, 553)
 }
 
+test "every kind of remark can be seen, however small the window" {
+  set_time_limit(120s)
+  (width, height) = each((320, 480), (800, 330), (1000, 400))
+  tab = open_phone(width, height)
+  for target in ["Sell E at Sageford for 7p", "Ask the way"] {
+    tab.tap(target)
+    expect_remark_in_sight(tab, height)
+  }
+
+  tab.tap("Sell P at Gravy Hill for 4p")
+  tab.tap("Write it in the diary")
+  tab.tap("Sell C at Stockpot for 9p")
+  type_letters(tab, "z")
+  expect_remark_in_sight(tab, height)
+  for target in ["Write it in the diary", "Hint"] {
+    tab.tap(target)
+    expect_remark_in_sight(tab, height)
+  }
+}
+
 test "pressing things at random never breaks the page" {
   set_time_limit(120s)
   tab = open_map_8()
