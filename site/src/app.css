@@ -29,7 +29,7 @@ main {
 .turn :global(h2) { margin: 0; color: var(--navy); font-size: 1.3rem }
 .turn :global(p) { margin: 0 }
 .turn :global(.ghost) { padding-inline: 6px }
-.remark { color: var(--copper); font-weight: 700 }
+.remark { color: var(--copper); font-weight: 700; scroll-margin-bottom: 10px }
 
 @media (max-width: 860px) {
   .page { padding: 10px 8px 24px }
@@ -44,4 +44,5 @@ main {
   .turn { padding-inline: 10px; border: 1px solid var(--rule); border-radius: 0 0 14px 14px; background: var(--cream) }
   .turn :global(.ghost) { gap: 4px; padding-inline: 2px; font-size: 0.85rem }
   .turn :global(button) { scroll-margin-top: calc(24vw + 8rem) }
+  .remark { scroll-margin-top: 24vw }
 }

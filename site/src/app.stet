@@ -59,6 +59,13 @@ view Menu() {
 }
 
 view Turn() {
+  // In a small window, the remark may be a long way from whatever was pressed.
+  task show_remark {
+    restart on game.remark
+
+    if game.remark != "" { Window.scroll_into_view("remark") }
+  }
+
   <section class="turn" aria-label="Your turn" tabindex="-1">
     if game.evening is some(evening) {
       <Night evening={evening}/>
@@ -67,6 +74,6 @@ view Turn() {
     } else {
       <Day/>
     }
-    <p class="remark" role="status">{game.remark}</p>
+    <p id="remark" class="remark" role="status">{game.remark}</p>
   </section>
 }
