@@ -5,6 +5,9 @@ expect can_spell(letters_of("nae")) and not can_spell_everyday_word(letters_of("
 expect without("aeel", 'e') == some(letters_of("ale"))
 expect without("aeel", 't') is none
 
+// Hints and the best round give the first word for their letters.
+expect spelled_by(letters_of("nicest")).first() == "insect"
+
 fn listed_words() -> List<Text> {
   (everyday_text + uncommon_text).words().list().map(word => Text(word))
 }
