@@ -89,7 +89,7 @@ earned earths easels easing eaters eating eclair elapse elated elates elders eld
 enigma enlist entail enters erased erases erotic escort gained gamers gander garden garish garnet
 gashed gashes gasped gather geisha genial ghosts giants glints grades grails grains grands grants
 grapes grated grates gratis greats grinds griped gripes haired handle hanged hanger harden harems
-hasten haters hearts herald hernia hinder hinged hinges hoarse horses images incest ingest inlets
+hasten haters hearts herald hernia hinder hinged hinges hoarse horses images ingest inlets
 inmate insect insert insole inters intros lanced lancer lances lancet lander lapsed lasers lashed
 lasted leader leaped learns learnt leased leaser leases lepers lesion lesser linear liners listen
 litres locate losers magnet manger mantis margin marine marten master mating meaner mender merits

@@ -36,7 +36,7 @@ costal costar coster crapes craton creels creole cripes crista crosse dadoes dai
 daters decals dement desalt dinars dinger dinges dingle direst dories dosers dossed dosser droids
 earing edemas elands emends encash enemas engird engirt engram epacts ergots ericas escarp espial
 esprit gainer gaited gaiter galled gamier gamine gamins gapers garths gasmen gasper gasser gators
-gilled gnarls gratin groats hander haring hector hetman hiders horsts hosers idents imager imaret
+gilled gnarls gratin groats hander haring hector hetman hiders horsts hosers idents imager imaret incest
 inlace lacers laches lacier lading lasher lasing leaper lectin lessor lianes linage lineal linter
 lipase lisper lister liters manges martin masher masted maters matier matins mensch merest meting
 metred minter miters mitres nacres nailer namers nester nigher niters noetic noters oaters ochers
