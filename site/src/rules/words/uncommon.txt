@@ -1,17 +1,17 @@
 eh em en er ho id la lo mi oi pa re ta te ti
-alt cep cis col cos dag dal dap dis dos ems ere ern eta gad gam gar gen hie ide ids ins ire lac lat
-lea mag med meg meh nae nah nee oca ole orc ort pec pee pic rad rec rem ret rho roc sec sic sim sis
+ahs alt cep cis col cos dag dal dap dis dos ems ere erg ern eta gad gam gar gat gen hie ide ids ins ire lac lat
+lea mag med meg meh nae nah nee nos nth oca ohs ole orc ort pec pee pic pis rad rec rem ret rho roc sec sic sim sis
 sol sot tam tat tho til tis tit tor
 acer acme adit aeon aero agin alee alit amir anil ante aper apse aril cant carl ceil ceps cere cert
 cess chad ciao cine cist cole cols cosh cote crit dado dags dais dals dang daps dell dene dhal dido
-dint diss dosa doss drat elan emir ergo erne erns erst etas gads gams gars geld ghat gird girt gite
-goth grad grot hart hast hied hies hoar hoer hora hots icer ides ired lade laic lase lats leas leat
+dint diss dosa doss drat elan emir ergo ergs erne erns erst etas gads gams gars gats geld ghat gird girt gite
+goth grad grim grot hart hast hied hies hoar hoer hora hots icer ides ired lade laic lase lats leas leat
 lech leno ling lino lira lire lite loci mage magi mags marc meds meed mega megs merc mesa meta mete
-mien narc nard neap nils noel noes noir oast ocas orcs orle orts pate pecs peed pees pend pica pics
-pied pita plat pled plie prat rads rale rami rand rase recs rets rhea rhos rial riel rime rocs sago
-scat secs sera sere snit snot soca sols sori sots spec stat stoa tael tams tats tern ting tiro tits
+mien narc nard neap nils noel noes noir nori oast ocas orcs orle orts pate pecs peed pees pend pica pics
+pied pita plat pled plie prat rads rale rami rand rani rase recs rets rhea rhos rial riel rime rocs sago sash
+scat secs sera sere silo snit snot soca sols sori sots spec stat stoa tael tams tase tats tern ting tiro tits
 torc tori tors tosh
-acers acmes acned adits aeons aider aimer algid algin aline amine amirs anils anole antes antis
+acers acmes acned adios adits aeons aider aimer algid algin aline amine amirs anils anole antes antis
 antre apers apter arete argot arils artel ascot ashed aspic astir atilt cadre caner cants caret
 carls carte ceils cento ceres certs chads citer clade claro clast cline coati coles corer corse
 costa cotes crape craps creel crits dados dater decal deist denes dhals dinar dinge dints dorsa
@@ -22,12 +22,12 @@ ileal ingle intel istle lacer lades laics lapis lased lases leats lenos lento le
 lings linos liras liter loess mages maned mange marcs maser mater matin meeds mercs meted metes
 miens miter nacre namer narcs nards nares natch neaps neath niter nitre nitro noels noirs noter
 oared oasts oaten oater ocher octal orach orate oread osier paned pared pater pates pends picas
-pieta piste pitas plats plier plies prang prate prats rales ramen ramie rands rased rases ratel
+pieta piste pitas plats plier plies prang prate prats rales ramen ramie rands ranis rased rases ratel
 rater reals recon recto redos renal resit resod retag rheas rials riels rimes rosin rotes sagos
 salic saree sarge sarod scape scarp scrip seder senor serac serai seral sherd shier shoat shoer
 slier socle spile spirt sprit stela stele stere stipe stoas strep stria tache taels tared tares
-targe tarsi taser techs telco tench tepal terne terns thane therm throe tiler tinea tined tings
-tiros toile torcs toric torsi trans treed trine
+targe tarsi tased taser techs telco tench tepal terne terns tesla thane therm throe tiler tinea tined tings
+tiros toile torcs toric torsi trans treed trigs trine
 adepts aiders aigret aimers alined alines amines anoles anther antres aorist aortic apices aplite
 archer areole aretes argent argots artels ashier ashing ashler assort atoner atonic cadres caners
 cantle cantor caplet carets caries carnet carnie carpel carter casein cation cental centos centra
@@ -44,7 +44,7 @@ ogress oilcan orache orates oreads orgeat osiers pacier paling palled palter par
 paters pelter pietas pilled pineal pinger placer plater prangs prated prates precis ragmen ramies
 rapine rasing raster ratels raters ratlin reamed reclad recoat recoin recons rectal rectos redate
 redeal rehang relace relict relist repast resaid resail rescan reseam reseat reshot resods resole
-retags retape rhetor rochet rostra sagest sailer salter samite sarees sarges sarods sating satori
+retags retape rhetor rochet rostra sagest sailer salter samite sarees sarges sarnie sarods sating satori
 scaler scarer scathe sclera scoria sealer seamed seamer seater secant senora seracs serais shader
 sharer shined shoats shoers sigher silane sinter slater smiter snider socles sparge spicer spined
 spirea spired stager staled stanch starer stelae steric sterna stoner storer striae taches tagine
