@@ -12,7 +12,7 @@ pub type MapNumber = Int where 1 <= it <= map_count, "There’s no map with that
 
 // A map, which is `best.county`, can only be handed to the page along with its complete round.
 pub type Puzzle { pub readonly number: MapNumber, pub readonly best: Round }
-  claim @best.is_complete() and planner.is_unbeatable(@best)
+  claim @best.is_home and @best.word().size == 1 and planner.is_unbeatable(@best)
   claim @best.county.starting_word == starting_word(@number)
 
 pub spec fn Puzzle.is_map_of(self, round: Round) -> Bool { identical(round.county, @best.county) }

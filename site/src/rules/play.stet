@@ -1,5 +1,6 @@
 // A map as it's being played. The page keeps one of these, so no handler can break its claims.
 import ./almanac { Puzzle }
+import ./county { home }
 import ./hanging { Hanging }
 import ./position { Sale }
 import ./progress { Progress }
@@ -44,6 +45,10 @@ spec fn Play.has_same_round(self, other: Play) -> Bool {
   identical(@puzzle, other.puzzle) and identical(@round, other.round)
 }
 
+spec fn Play.has_same_night(self, other: Play) -> Bool {
+  @has_same_round(other) and @evening?.sale == other.evening?.sale
+}
+
 // Begins the night. Returns false if the sale can't be made, or would leave no word.
 pub fn Play.sell(edit self, sale: Sale) -> Bool {
   spec is_day = old @evening is none and not old @round.is_home
@@ -66,32 +71,32 @@ pub fn Play.cancel_sale(edit self) {
 }
 
 pub fn Play.toggle_onion(edit self, id: Int) {
-  claim @has_same_round(old self)
+  claim @has_same_night(old self)
 
   if edit @evening is some(tonight) { tonight.hanging.toggle(id) }
 }
 
 // Returns false if no onion that's left to pick has this letter.
 pub fn Play.pick_letter(edit self, letter: u8) -> Bool {
-  claim @has_same_round(old self)
+  claim @has_same_night(old self)
 
   if edit @evening is some(tonight) { tonight.hanging.pick_letter(letter) } else { false }
 }
 
 pub fn Play.put_back_letter(edit self) {
-  claim @has_same_round(old self)
+  claim @has_same_night(old self)
 
   if edit @evening is some(tonight) { tonight.hanging.put_back_last() }
 }
 
 pub fn Play.put_back_all(edit self) {
-  claim @has_same_round(old self)
+  claim @has_same_night(old self)
 
   if edit @evening is some(tonight) { tonight.hanging.put_back_all() }
 }
 
 pub fn Play.move_onion(edit self, id: Int, to: Size) {
-  claim @has_same_round(old self)
+  claim @has_same_night(old self)
 
   if edit @evening is some(tonight) { tonight.hanging.move(id, to) }
 }
@@ -100,7 +105,7 @@ pub data Hint { start: Text, is_whole_word: Bool }
 
 // Picks one more letter of a word than the last hint did.
 pub fn Play.reveal_letter(edit self) -> Hint? {
-  claim @has_same_round(old self)
+  claim @has_same_night(old self)
 
   edit tonight = try @evening
   word = try words.spelled_by(words.letters_of(tonight.hanging.word())).first()
@@ -145,8 +150,10 @@ pub fn Play.turn_back(edit self) {
 pub fn Play.can_ride_home(self) -> Bool { @evening is none and @round.can_ride_home() }
 
 pub fn Play.ride_home(edit self) {
-  claim @round.is_home == (old @round.is_home or old @can_ride_home())
-  claim identical(@puzzle, old @puzzle) and @round.stops == old @round.stops
+  spec here = (old @round.stops).last()?.sale.village else home
+  spec has_road = (old @round.county).roads_from(here).has(home)
+  claim @round.is_home == (old @round.is_home or (old @evening is none and has_road))
+  claim @round.stops == old @round.stops and identical(self, Play { ..old self, round: @round })
 
   if @can_ride_home() { @round.ride_home() }
 }
@@ -161,7 +168,7 @@ pub fn Play.start_again(edit self) {
 }
 
 pub fn Play.toggle_best(edit self) {
-  claim @has_same_round(old self)
+  claim @has_same_night(old self)
 
   @is_showing_best = @round.is_home and not @is_showing_best
 }
