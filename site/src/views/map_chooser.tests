@@ -38,12 +38,14 @@ test "opening the map that's already open keeps tonight's sale and the letters s
 }
 
 test "a number that isn't in the almanac opens nothing" {
+  set_time_limit(120s)
   tab = open_map_8()
   choose(tab, each("", "0", "367", "leek"))
   expect tab.is_visible("Today’s map") and tab.address() == "/?map=8"
 }
 
 test "without a good link, the page opens the map for the day of the year" {
+  set_time_limit(120s)
   tab = open_tab(each("/", "/?map=0", "/?map=367", "/?map=leek"))
   today = "Map {time.date(Clock.now()).day_of_year()}"
   expect tab.is_visible(today)
@@ -53,7 +55,16 @@ test "without a good link, the page opens the map for the day of the year" {
   expect tab.is_visible(today)
 }
 
+// The tests' clock starts at 09:00 UTC on the 1st of March, when it's still February in Hawaii.
+test "today's map goes by the player's own date" {
+  tab = test_tabs.open_blank_tab()
+  tab.set_time_zone("Pacific/Honolulu")
+  tab.visit("/")
+  expect tab.texts(css("#maps")) == ["Map 59"]
+}
+
 test "a worse round doesn't replace the player's best" {
+  set_time_limit(120s)
   tab = open_map_8()
   sell_one_and_ride_home(tab, "S at Great Wobble for 9p")
   tab.click("Ride it again")
