@@ -11,6 +11,27 @@ It's a web page written in Stet, whose pages are experimental. It has only been 
     stet prove          # proves the claims
     stet release        # writes the site to site/dist
 
+## Questions for the owner
+
+The spec doesn't settle these. Each says what the page does now, and then the alternative.
+
+1. **Should TAD and GIT be words?** They're refused, because adding them would replace maps 41, 167,
+   172, 237 and 315. Other words are surely missing too. Making the maps once and keeping them as data
+   would let the book grow, though best takings could still rise.
+2. **What should become of a score if its map is replaced?** It's kept, so an old "58p, perfect" would
+   stand for good on a map whose best is now 55p. It could be dropped, or marked as old. No map has
+   been replaced yet.
+3. **Should a reload after midnight stay on yesterday's map?** Without `?map=` in the address it opens
+   the new day's, and the unfinished round is under "Maps". The page could put the number in the
+   address, but a bookmark would then never move on.
+4. **Should a half-made night be saved?** A reload, or opening another map, goes back to the morning
+   before that sale.
+5. **Should there be a redo?** "Turn back a day", "Start again" and "Ride it again" don't ask, and
+   can't be undone, and holding Ctrl+Z turns back every night. Only the best takings are kept.
+6. **Should damaged saved text be salvaged?** If any of it can't be read, every map starts afresh
+   without a word, and the text is put aside as "onion-rounds.unread". The page never writes such
+   text. It could keep the maps that can be read.
+
 ## Playing
 
 - **By day,** choose a gold price tag, on the map or the signpost. A sale that would leave no word is
@@ -24,7 +45,7 @@ There are 366 maps, one for each day of the year, and a link such as `?map=8` op
 browser remembers your round and your best takings on each. Tabs that have the same map open play
 the same round: each follows the other's moves, and drops a sale whose word it hadn't written down.
 
-The word book has about 3,250 words, which can all be made from the 18 starting words. It was
+The word book has about 3,275 words, which can all be made from the 18 starting words. It was
 compiled by hand, without a dictionary, so it's sure to lack some real words. Every map's best
 takings can be had with just those in `everyday.txt`.
 
@@ -46,16 +67,17 @@ saved round that used it, even if no map changes.
 | The rule | In | Where the proof stops |
 |-|-|-|
 | Every stop is down a road from the last, and removes exactly one letter, which that village wants, at that village's price. The rest make a word that the book accepts. No village buys twice. Until a round is home, it accepts every stop that keeps these rules. | round | Which words the book accepts is only tested, and so is which sales the page offers. |
-| Riding home ends the round just when there's a road home, and changes nothing else. Turning back takes away just the last night and its money, and does nothing once the round is home. | round, play | Asking before an early ride home is only tested. |
-| The onions hung at night are the last word less exactly the letter sold, however they're picked, moved or hinted at. The night can be written down just when they spell a word, and is recorded with that sale and that word. | hanging, play | Where a picked or dragged onion lands, and what a hint says, are only tested. |
+| Riding home ends the round just when there's a road home and no word is waiting to be written, and changes nothing else. Turning back takes away just the last night and its money, and does nothing once the round is home. | round, play | Asking before an early ride home is only tested. |
+| The onions hung at night are the last word less exactly the letter sold, however they're picked, moved or hinted at, and none of those drops or changes the sale. The night can be written down just when they spell a word, and is recorded with that sale and that word. | hanging, play | Where a picked or dragged onion lands, and what a hint says, are only tested. |
 | No round brings home more than the best possible takings, and the best round is itself one that the game accepts, on the same map and with the same book. | planner | The wording of "Ask the way" is only tested. |
 | The round being played is always on the same map as the best round that it's compared with, so the player never beats it. "Show the best round" can't be on before they're home. | play | That the page draws those two rounds' figures, and opens the map that was asked for, is only tested. |
-| A round that's recorded and then resumed has the same stops, and is still home or still out. The record reads back from JSON unchanged. Whatever was saved, the round that's resumed keeps the rules. | progress | That the page saves after each move, and resumes when it opens a map, is only tested. A sale whose word hasn't been written down isn't saved. |
-| Recording a round leaves every other map's round and score alone. A score is replaced just when a round brings home more. | progress | A saved score is trusted, and isn't played through again. If two tabs save within a few milliseconds, the browser can lose one save. |
+| A saved round is only changed by a move that was made from that same round, so a tab that's behind can't write over it. Any other move is recorded, and resumes with the same stops, still home or still out. The record reads back from JSON unchanged. Whatever was saved, the round that's resumed keeps the rules. | progress | That the page records each move with the round that it was made from, resumes when it opens a map, and follows other tabs, is only tested. A sale whose word hasn't been written down isn't saved. |
+| Recording a round leaves every other map's round and score alone. A score is replaced just when a recorded round brings home more. | progress | A saved score is trusted, and isn't played through again. If two tabs save within a few milliseconds, the browser can lose one save, and if it's killed it can lose a minute's. |
 | The check behind "Stranded" finds no sale only when the game would accept none. | position | Showing it is only tested. |
 
-The page holds its game in one `Play`, so no handler can break these. The compiler also checks that
-no handler writes to the browser's storage except through `saving.save`.
+The page holds its game in one `Play`, so no handler can make an illegal round or night. The compiler
+checks that no handler writes to the browser's storage except through `saving.save`. That this does
+nothing but record the move is only tested.
 
 **Checked on every call:** each map has a complete round, which comes home with one onion, and its
 best takings need no uncommon word. The almanac proposes maps until one passes. That it gets there is
@@ -73,10 +95,12 @@ only tested, for all 366 numbers.
 
 - The book accepts every word in its two lists, and refuses a few that aren't there.
 - On eight maps, the onions, the diary and the final figures follow a plain model through random
-  moves, reloads and changes of map.
+  moves, reloads and changes of map. On two, they do so in two tabs that share the moves.
 - On three maps, each price tag hangs under its village's name, clear of the other tags, and a screen
   reader is told the right prices and roads.
 - A round that the page's first version saved comes back, and two tabs on different maps keep both.
+- Play goes on while the storage is full, and a dialog doesn't disturb a half-made word.
+- Refusals and hints are in sight on small windows.
 - Everything else that the page shows or does: the ridden route, hints, the keyboard, dragging and
   touch.
 
