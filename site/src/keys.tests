@@ -1,5 +1,5 @@
-import test_tabs
-import ./playing { heading, onions, open_map_8, remark, spend_night, type_letters }
+import test_tabs { BrowserTab }
+import ./playing { diary, heading, onions, open_map_8, remark, spend_night, type_letters }
 
 with test_tabs
 
@@ -44,6 +44,23 @@ test "undo takes back the sale, and then the day" {
   tab.click("Sell C at Stockpot for 9p")
   tab.press("ctrl+z")
   expect onions(tab) == "RECITALS"
+  tab.press("ctrl+z")
+  expect onions(tab) == "PARTICLES"
+}
+
+// Holds the keys down together until the last has repeated, and then lets go.
+fn hold(tab: BrowserTab, keys: [Str], repeats: Int) {
+  for key in keys { tab.key_down(key) }
+  for _ in 0..repeats { tab.key_repeat(keys[keys.size - 1]) }
+  for key in reverse keys { tab.key_up(key) }
+}
+
+test "holding Ctrl+Z undoes only the sale, and the next press turns back the day" {
+  tab = open_map_8()
+  spend_night(tab, "P at Gravy Hill for 4p", "recitals")
+  tab.click("Sell C at Stockpot for 9p")
+  hold(tab, ["ctrl", "z"], 3)
+  expect heading(tab) == "Day 2: leaving Gravy Hill" and diary(tab, 3) == ["PARTICLES", "RECITALS"]
   tab.press("ctrl+z")
   expect onions(tab) == "PARTICLES"
 }
