@@ -1,5 +1,7 @@
-import test_tabs { BrowserTab }
-import ./playing { diary, heading, onions, open_map_8, remark, spend_night, type_letters }
+import test_tabs { BrowserTab, css }
+import ./playing {
+  diary, heading, onions, open_map_8, remark, ride_to_sageford, spend_night, type_letters,
+}
 
 with test_tabs
 
@@ -63,4 +65,25 @@ test "holding Ctrl+Z undoes only the sale, and the next press turns back the day
   expect heading(tab) == "Day 2: leaving Gravy Hill" and diary(tab, 3) == ["PARTICLES", "RECITALS"]
   tab.press("ctrl+z")
   expect onions(tab) == "PARTICLES"
+}
+
+test "each press undoes one thing, however it's made and however long it's held" {
+  set_time_limit(120s)
+  keys: List<Str> = each(["ctrl", "z"], ["enter"], ["space"])
+  tab = open_map_8()
+  ride_to_sageford(tab)
+  tab.click("Sell S at Great Wobble for 9p")
+  for presses, repeats in [30, 0, 1, 2, 9] {
+    tab.focus(if presses == 0 { "Undo the sale" } else { "Turn back a day" })
+    hold(tab, keys, repeats)
+    expect heading(tab).starts_with("Day {8 - presses}:")
+  }
+}
+
+test "a held Backspace goes on putting letters back" {
+  tab = open_map_8()
+  tab.click("Sell P at Gravy Hill for 4p")
+  type_letters(tab, "recit")
+  hold(tab, ["backspace"], 2)
+  expect tab.texts(css(".hook:not(.waiting)")) == ["R", "E"]
 }
