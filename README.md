@@ -27,7 +27,7 @@ The spec doesn't settle these. Each says what the page does now, and then the al
 4. **Should a half-made night be saved?** A reload, or opening another map, goes back to the morning
    before that sale.
 5. **Should there be a redo?** "Turn back a day", "Start again" and "Ride it again" don't ask, and
-   can't be undone, and holding Ctrl+Z turns back every night. Only the best takings are kept.
+   can't be undone. Only the best takings are kept.
 6. **Should damaged saved text be salvaged?** If any of it can't be read, every map starts afresh
    without a word, and the text is put aside as "onion-rounds.unread". The page never writes such
    text. It could keep the maps that can be read.
@@ -40,6 +40,8 @@ The spec doesn't settle these. Each says what the page does now, and then the al
   word. "Hint" gives a letter at a time.
 - **At home,** your takings are set beside the best possible, and you can see the best round. You may
   ride home early from any village that has a road there.
+- **Ctrl+Z** undoes the sale, or turns back a day. One press undoes one thing, however long it's held.
+  Backspace puts back a letter, and repeats if it's held.
 
 There are 366 maps, one for each day of the year, and a link such as `?map=8` opens any of them. The
 browser remembers your round and your best takings on each. Tabs that have the same map open play

@@ -14,6 +14,8 @@ var listener = shortcuts.Listener()
 pub fn press(event: KeyEvent) {
   match @listener.press(event, commands) {
     some(:put_back) => game.put_back_letter()
+    // There's no redo, so a key that's held down undoes just one thing.
+    some(:undo) if event.repeat => {}
     some(:undo) => if game.evening is none { game.turn_back() } else { game.cancel_sale() }
     none => spell(event)
   }
