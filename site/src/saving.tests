@@ -18,6 +18,16 @@ test "a reload keeps the nights that were written down, and only those" {
   expect onions(tab) == "PARTICLES"
 }
 
+test "a round that used SEPAL keeps all its nights after a reload" {
+  tab = open_tab("/?map=41")
+  spend_night(tab, "T at Spoke Poges for 6p", "relapsed")
+  spend_night(tab, "D at Chive End for 7p", "relapse")
+  spend_night(tab, "R at Saddlesore for 5p", "asleep")
+  spend_night(tab, "E at Sageford for 5p", "sepal")
+  tab.reload()
+  expect diary(tab, 3) == ["PLASTERED", "RELAPSED", "RELAPSE", "ASLEEP", "SEPAL"]
+}
+
 test "a finished round stays finished until it's ridden again" {
   tab = open_map_8()
   spend_night(tab, "P at Gravy Hill for 4p", "recitals")
