@@ -59,8 +59,10 @@ site/src/rules/published_maps.txt has a line for each map, and a test lists any 
 
 If it fails, take the change back, unless you mean to replace those maps. Then copy their new lines
 from the failure into that file. A saved round on one is kept only as far as it's still legal, and a
-saved score goes on showing the old map's figures. Taking a word out of the book also cuts short any
-saved round that used it, even if no map changes.
+saved score goes on showing the old map's figures.
+
+A word once accepted stays accepted, since losing it would cut short the saved rounds that used it.
+So each word also goes in site/src/rules/published_words.txt, and a test lists any that are lost.
 
 ## The rules that it keeps
 

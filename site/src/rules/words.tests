@@ -19,6 +19,21 @@ test "every listed word is accepted, and is listed once" {
   expect Set.of(listed).size == listed.size
 }
 
+// Every word that has ever been accepted. Words are added to this file, and never taken out.
+const published_words: Str = embed "published_words.txt"
+
+// Losing a word would cut short the saved rounds that used it.
+test "a word that was once accepted is still accepted" {
+  lost = published_words.words().list().filter(word => not is_word(word))
+  expect lost == []
+}
+
+test "every word in the book is in published_words.txt, so that its loss would be caught" {
+  published = Set.of(published_words.words().list().map(word => Text(word)))
+  unpublished = listed_words().filter(word => not published.has(word))
+  expect unpublished == []
+}
+
 test "every listed word can be made from a starting word" {
   for word in listed_words() {
     expect starting_words.any(start => {
