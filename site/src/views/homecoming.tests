@@ -1,4 +1,4 @@
-import test_tabs { css }
+import test_tabs { css, open_tab }
 import ../playing { diary, heading, onions, open_map_8, prompt, ride_to_sageford, spend_night }
 
 with test_tabs
@@ -13,6 +13,36 @@ test "a perfect round matches the best possible takings" {
   expect tab.texts(css(".turn dd")) == ["55p", "55p"]
   expect prompt(tab) == "Magnifique! No round on this map takes a penny more."
   expect tab.count(css(".ridden path")) == 9
+}
+
+test "a round by way of TAD brings home the best possible on map 41" {
+  tab = open_tab("/?map=41")
+  spend_night(tab, "R at Nether Pickle for 9p", "pedestal")
+  spend_night(tab, "S at Scallion Moor for 3p", "pleated")
+  spend_night(tab, "P at Broth Abbas for 8p", "elated")
+  spend_night(tab, "E at Bell Bottom for 4p", "dealt")
+  spend_night(tab, "L at Bulbridge for 9p", "date")
+  spend_night(tab, "E at Sageford for 5p", "tad")
+  expect onions(tab) == "TAD"
+  spend_night(tab, "D at Chive End for 7p", "at")
+  spend_night(tab, "T at Spoke Poges for 6p", "a")
+  tab.click("Ride home")
+  expect tab.texts(css(".turn dd")) == ["51p", "51p"]
+}
+
+test "a round by way of GIT brings home the best possible on map 172" {
+  tab = open_tab("/?map=172")
+  spend_night(tab, "L at Chive End for 7p", "starting")
+  spend_night(tab, "T at Ramsons for 8p", "ratings")
+  spend_night(tab, "S at Stockpot for 7p", "rating")
+  spend_night(tab, "R at Sizzlewick for 3p", "giant")
+  spend_night(tab, "N at Bell Bottom for 7p", "gait")
+  spend_night(tab, "A at Little Dicing for 9p", "git")
+  expect onions(tab) == "GIT"
+  spend_night(tab, "G at Nether Pickle for 9p", "it")
+  spend_night(tab, "T at Scallion Moor for 8p", "i")
+  tab.click("Ride home")
+  expect tab.texts(css(".turn dd")) == ["58p", "58p"]
 }
 
 test "riding home early asks first, and then ends the round" {

@@ -1,6 +1,6 @@
 import test_tabs { BrowserTab, css }
 import ../playing {
-  heading, onions, open_map_8, prompt, remark, sale_label, spend_night, type_letters,
+  diary, heading, onions, open_map_8, prompt, remark, sale_label, spend_night, type_letters,
 }
 import ../rules/almanac
 
@@ -27,6 +27,16 @@ test "the bicycle doesn't move on until the onions spell a word" {
   expect remark(tab) == "" and tab.count(css(".glowing")) == 7
   tab.click("Write it in the diary")
   expect heading(tab) == "Day 3: leaving Stockpot" and onions(tab) == "RETAILS"
+}
+
+test "TARO can be written in the diary" {
+  tab = test_tabs.open_tab("/?map=7")
+  spend_night(tab, "H at Market Relish for 5p", "creators")
+  spend_night(tab, "C at Great Wobble for 5p", "roaster")
+  spend_night(tab, "E at Scallion Moor for 6p", "rostra")
+  spend_night(tab, "R at Saddlesore for 3p", "roast")
+  spend_night(tab, "S at Much Weeping for 1p", "taro")
+  expect diary(tab, 3) == ["CARTHORSE", "CREATORS", "ROASTER", "ROSTRA", "ROAST", "TARO"]
 }
 
 test "an onion can be dragged along the handlebars" {
