@@ -13,7 +13,7 @@ pub type MapNumber = Int where 1 <= it <= map_count, "There’s no map with that
 // A map, which is `best.county`, can only be handed to the page along with its complete round.
 pub type Puzzle { pub readonly number: MapNumber, pub readonly best: Round }
   claim @best.is_home and @best.word().size == 1 and planner.is_unbeatable(@best)
-  claim @best.county.starting_word == starting_word(@number)
+  claim identical(@best.county, county_of(@number))
 
 pub spec fn Puzzle.is_map_of(self, round: Round) -> Bool { identical(round.county, @best.county) }
 
@@ -37,14 +37,26 @@ pub fn starting_word(number: MapNumber) -> Text {
 pub fn next_map(number: MapNumber) -> MapNumber { number % map_count + 1 }
 
 // Proposes maps until one is good. A test shows that this ends for every number.
-pub fn puzzle(number: MapNumber) -> Puzzle {
-  claim result.number == number
+pub fn county_of(number: MapNumber) -> County {
+  // Links and saved rounds name a map by its number alone, so no word can have a say in it.
+  claim never uses words.can_spell
+  claim never uses words.can_spell_everyday_word
+  claim never uses words.spelled_by
+  claim words.is_lower_case(result.starting_word.bytes)
 
   var rng = random.new(number)
   loop {
     best = planner.best_round(propose(starting_word(number), edit rng)) else continue
-    if best.is_complete() and needs_no_uncommon_word(best) { return Puzzle { number, best } }
+    if best.is_complete() and needs_no_uncommon_word(best) { return best.county }
   }
+}
+
+pub fn puzzle(number: MapNumber) -> Puzzle {
+  claim result.number == number
+
+  best = planner.best_round(county_of(number)) else panic("every map has a way home")
+  if not best.is_complete() { panic("every map's best round is complete") }
+  Puzzle { number, best }
 }
 
 fn needs_no_uncommon_word(round: Round) -> Bool {
