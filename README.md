@@ -53,13 +53,8 @@ takings can be had with just those in `everyday.txt`.
 
 ## Changing the word book
 
-The maps are made with the book's help, so a new word can raise a map's best takings, or turn it into
-another map. But links and saved scores name a map by its number alone. So
-site/src/rules/published_maps.txt has a line for each map, and a test lists any that have changed.
-
-If it fails, take the change back, unless you mean to replace those maps. Then copy their new lines
-from the failure into that file. A saved round on one is kept only as far as it's still legal, and a
-saved score goes on showing the old map's figures.
+The maps are kept in site/src/rules/maps.txt, so no word can change one. A new word can still raise a
+map's best takings, and a test lists any that differ from site/src/rules/published_maps.txt.
 
 A word once accepted stays accepted, since losing it would cut short the saved rounds that used it.
 So each word also goes in site/src/rules/published_words.txt, and a test lists any that are lost.

@@ -1,5 +1,6 @@
 import codec
 import sha256
+import ./county { home }
 
 // A plain model of the game, which shares only the word book with the rules and the planner. It
 // lists the takings and the onions left for every way of getting home.
@@ -44,6 +45,8 @@ test "every map is well made, and the model agrees about its best takings" {
         == if index == home { 0 } else { 3 }
     }
 
+    expect best.stops.all(stop => words.can_spell_everyday_word(words.letters_of(stop.word)))
+
     ways_home = endings(county, [], county.starting_word.bytes, 0)
     expect ways_home.map(way => way.0).max() == best.takings()
 
@@ -70,7 +73,7 @@ fn summary_of(number: MapNumber) -> Text {
 const published_maps: Str = embed "published_maps.txt"
 
 // Links and saved scores name a map by its number alone. If this fails after a change to the word
-// book or the map maker, see "Changing the word book" in README.md.
+// book, see "Changing the word book" in README.md.
 test "every number still names the map that was published, with the same best takings" {
   set_time_limit(120s)
   published = published_maps.lines()

@@ -1,11 +1,4 @@
-// The built-in word book. The player's words, the maps and the best takings all go by this one.
-
-// The book was written to cover what can be made from these, so a new one needs its words added.
-pub const starting_words: List<Text> = [
-  "gradients", "merchants", "streaming", "coastline", "plastered", "garnished",
-  "carthorse", "particles", "tradesmen", "startling", "creations", "casserole",
-  "spreading", "chandlers", "clarinets", "pedalling", "shortages", "roadsides",
-]
+// The built-in word book. The player's words and the best takings both go by this one.
 
 const everyday_text: Str = embed "words/everyday.txt"
 const uncommon_text: Str = embed "words/uncommon.txt"

@@ -1,3 +1,5 @@
+import ./almanac { MapNumber, map_count }
+
 expect is_word("onset") and is_word("a") and is_word("tisane")
 expect ["grim", "sash", "silo", "adios", "sarnie"].all(word => is_word(word))
 expect ["roan", "taro", "rapt", "trad", "toss", "shad", "lei"].all(word => is_word(word))
@@ -36,9 +38,14 @@ test "every word in the book is in published_words.txt, so that its loss would b
   expect unpublished == []
 }
 
+fn starting_words() -> List<Text> {
+  List.filled_by(map_count, at => almanac.starting_word(MapNumber(at + 1)))
+}
+
 test "every listed word can be made from a starting word" {
+  starts = starting_words()
   for word in listed_words() {
-    expect starting_words.any(start => {
+    expect starts.any(start => {
       word.bytes.all(
         letter => word.bytes.count(b => b == letter) <= start.bytes.count(b => b == letter)
       )
@@ -47,5 +54,5 @@ test "every listed word can be made from a starting word" {
 }
 
 test "every starting word is a word of nine letters" {
-  expect starting_words.all(word => word.size == 9 and is_word(word))
+  expect starting_words().all(word => word.size == 9 and is_word(word))
 }

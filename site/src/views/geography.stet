@@ -1,11 +1,22 @@
 // Where things are drawn on a map. A map's number nudges them, so that no two look alike.
 import random
-import ../rules/roads { plots }
 
 pub const width = 800
 pub const height = 720
 
 pub data Point { x: Int, y: Int }
+
+// A column is half the distance between two neighbors in a row.
+pub data Plot { column: Int, row: Int }
+
+// Every map has the same plots, in staggered rows like bricks. Home comes first, in the middle of
+// the bottom row.
+pub const plots: List<Plot> = [
+  (3, 3), (1, 3), (5, 3),
+  (0, 2), (2, 2), (4, 2), (6, 2),
+  (1, 1), (3, 1), (5, 1),
+  (0, 0), (2, 0), (4, 0), (6, 0),
+].map(((column, row)) => Plot { column, row })
 
 // The same arguments always give the same number, from `-reach` to `reach`.
 pub fn nudge(map: Int, thing: Int, reach: Int) -> Int {

@@ -1,6 +1,5 @@
 // The parts of the map that are only there to be looked at.
-import ../rules/roads { plots }
-import ./geography { nudge, point_of }
+import ./geography { nudge, plots, point_of }
 
 pub view Countryside(map: Int) {
   <g aria-hidden="true">
