@@ -9,9 +9,9 @@ pub const map_count = 366
 
 pub type MapNumber = Int where 1 <= it <= map_count, "There’s no map with that number."
 
-// A map, which is `best.county`, can only be handed to the page along with its complete round.
+// A map, which is `best.county`, can only be handed to the page along with its best round.
 pub type Puzzle { pub readonly number: MapNumber, pub readonly best: Round }
-  claim @best.is_home and @best.word().size == 1 and planner.is_unbeatable(@best)
+  claim planner.is_unbeatable(@best) and planner.is_everyday_if_it_can_be(@best)
   claim identical(@best.county, county_of(@number))
   claim words.is_lower_case(@best.county.starting_word.bytes)
 
@@ -63,6 +63,5 @@ pub fn puzzle(number: MapNumber) -> Puzzle {
   claim result.number == number
 
   best = planner.best_round(county_of(number)) else panic("every map has a way home")
-  if not best.is_complete() { panic("every map's best round is complete") }
   Puzzle { number, best }
 }

@@ -36,7 +36,7 @@ test "every map is well made, and the model agrees about its best takings" {
   for number in 1..=map_count {
     best = puzzle(number).best
     county = best.county
-    expect county.starting_word.size == 9 and best.stops.size == 8
+    expect county.starting_word.size == 9
     expect reachable_places(county) == 14
     expect Set.of(county.places.map(place => place.name)).size == 14
     for index, place in county.places {
@@ -45,14 +45,32 @@ test "every map is well made, and the model agrees about its best takings" {
         == if index == home { 0 } else { 3 }
     }
 
-    expect best.stops.all(stop => words.can_spell_everyday_word(words.letters_of(stop.word)))
-
     ways_home = endings(county, [], county.starting_word.bytes, 0)
     expect ways_home.map(way => way.0).max() == best.takings()
 
     // There's always a worse complete round too, so that the choice of sales matters.
     expect ways_home.any(way => way.1 == 1 and way.0 < best.takings())
   }
+}
+
+// If this fails after a word is added, see "Adding a word" in README.md.
+test "every map's best round is complete, and has only everyday words" {
+  set_time_limit(120s)
+  var faults = List<Text>()
+  for number in 1..=map_count {
+    best = puzzle(number).best
+    if best.stops.size != 8 or not best.is_complete() {
+      faults.push("map {number} comes home early, with {best.word()}")
+    }
+
+    for stop in best.stops {
+      if not words.can_spell_everyday_word(words.letters_of(stop.word)) {
+        faults.push("map {number} needs {stop.word}")
+      }
+    }
+  }
+
+  expect faults == []
 }
 
 expect next_map(365) == 366 and next_map(366) == 1

@@ -43,24 +43,86 @@ pub fn best_plan(county: County, from: Position) -> List<Sale>? {
   best
 }
 
-// A round that brings home as much as any can.
-pub fn best_round(county: County) -> Round? {
-  claim if result is some(best) { identical(best.county, county) and is_unbeatable(best) }
+// Whether these sales each leave an everyday word, and end one road from home with one onion.
+spec fn is_everyday_plan(county: County, from: Position, plan: [Sale]) -> Bool {
+  decreases plan.size
 
-  plan = try best_plan(county, Position.start(county))
+  first = plan.first() else return from.letters.size == 1 and from.is_next_to_home(county)
+  from.after(county, first) is some(next)
+    and words.can_spell_everyday_word(next.letters)
+    and is_everyday_plan(county, next, plan[1..])
+}
+
+// An everyday plan that brings home exactly these takings, or none if there isn't one.
+fn everyday_plan(county: County, from: Position, takings: Int) -> List<Sale>? {
+  claim if result is some(plan) {
+    is_everyday_plan(county, from, plan) and takings_of(plan) == takings
+  } else {
+    every plan: List<Sale> {
+      not is_everyday_plan(county, from, plan) or takings_of(plan) != takings
+    }
+  }
+
+  if takings == 0 and from.letters.size == 1 and from.is_next_to_home(county) { return some([]) }
+  sales = from.nearby_sales(county)
+  for tried, sale in sales {
+    invariant every other: List<Sale> {
+      if is_everyday_plan(county, from, other)
+          and (other.is_empty() or sales[..tried].has(other[0])) {
+        takings_of(other) != takings
+      }
+    }
+
+    next = from.after(county, sale) else continue
+    if not words.can_spell_everyday_word(next.letters) { continue }
+    if everyday_plan(county, next, takings - sale.offer.price) is some(rest) {
+      return [sale] + rest
+    }
+  }
+
+  none
+}
+
+// A round that brings home as much as any can. If several do, an everyday one is preferred.
+pub fn best_round(county: County) -> Round? {
+  claim if result is some(best) {
+    identical(best.county, county) and is_unbeatable(best) and is_everyday_if_it_can_be(best)
+  }
+
+  start = Position.start(county)
+  richest = try best_plan(county, start)
+  plan = everyday_plan(county, start, takings_of(richest)) else richest
+  round = try follow(county, plan)
+
+  proof goes_as_planned(round)
+  prove every other: Round {
+    if other.is_home and identical(other.county, county) {
+      other.takings() <= round.takings()
+        and if other.is_everyday() and other.takings() == round.takings() {
+          is_everyday_plan(county, start, plan)
+        }
+    }
+  } by {
+    goes_as_planned(other)
+  }
+
+  round
+}
+
+// Makes these sales, with the first word that the book has for each night, and rides home.
+fn follow(county: County, plan: [Sale]) -> Round? {
+  claim if result is some(round) {
+    identical(round.county, county) and round.is_home and round.stops.map(stop => stop.sale) == plan
+  }
+
   var round = Round(county)
   for night, sale in plan {
-    invariant identical(round.county, county) and round.takings() == takings_of(plan[..night])
+    invariant identical(round.county, county)
+      and round.stops.map(stop => stop.sale) == plan[..night]
 
     next = try round.position().after(county, sale)
     word = try words.spelled_by(next.letters).first()
     round.stop_at(Stop { sale, word }) catch _ { return none }
-  }
-
-  prove every other: Round {
-    if other.is_home and identical(other.county, county) { other.takings() <= takings_of(plan) }
-  } by {
-    rest_leads_home(other, 0)
   }
 
   round.ride_home()
@@ -73,6 +135,29 @@ pub spec fn is_unbeatable(best: Round) -> Bool {
   }
 }
 
+pub spec fn is_everyday_if_it_can_be(best: Round) -> Bool {
+  every other: Round {
+    if other.is_everyday()
+        and identical(other.county, best.county)
+        and other.takings() == best.takings() {
+      best.is_everyday()
+    }
+  }
+}
+
+// A round that comes home can be judged by its sales alone.
+proof fn goes_as_planned(round: Round) {
+  require round.is_home
+
+  spec start = Position.start(round.county)
+  spec plan = round.stops.map(stop => stop.sale)
+  claim leads_home(round.county, start, plan) and takings_of(plan) == round.takings()
+  claim is_everyday_plan(round.county, start, plan) == round.is_everyday()
+
+  rest_leads_home(round, 0)
+  rest_is_everyday(round, 0)
+}
+
 // Whatever a player does from some night on is one of the plans that best_plan compares.
 proof fn rest_leads_home(round: Round, night: Int) {
   require round.is_home and 0 <= night <= round.stops.size
@@ -82,4 +167,18 @@ proof fn rest_leads_home(round: Round, night: Int) {
   claim leads_home(round.county, from, round.stops[night..].map(stop => stop.sale))
 
   if night < round.stops.size { rest_leads_home(round, night + 1) }
+}
+
+// Likewise, the rest of a round is an everyday one just when its plan is.
+proof fn rest_is_everyday(round: Round, night: Int) {
+  require round.is_home and 0 <= night <= round.stops.size
+  decreases round.stops.size - night
+
+  spec from = position_after(round.county, round.stops[..night])
+  claim is_everyday_plan(round.county, from, round.stops[night..].map(stop => stop.sale))
+    == (round.word().size == 1 and every later in night..round.stops.size {
+      words.can_spell_everyday_word(words.letters_of(round.stops[later].word))
+    })
+
+  if night < round.stops.size { rest_is_everyday(round, night + 1) }
 }

@@ -47,6 +47,13 @@ pub fn Round.takings(self) -> Int { @stops.sum(stop => Int(stop.sale.offer.price
 // A complete round comes home with just one onion, for the soup.
 pub fn Round.is_complete(self) -> Bool { @is_home and @word().size == 1 }
 
+// A complete round that needs no uncommon word.
+pub spec fn Round.is_everyday(self) -> Bool {
+  @is_home
+    and @word().size == 1
+    and every stop in @stops { words.can_spell_everyday_word(words.letters_of(stop.word)) }
+}
+
 pub fn Round.stop_at(edit self, stop: Stop) {
   claim succeeds == (not old @is_home and follows(@county, old @stops, stop))
   claim if fails { identical(self, old self) } else { @stops == old @stops + [stop] }
