@@ -15,20 +15,17 @@ It's a web page written in Stet, whose pages are experimental. It has only been 
 
 The spec doesn't settle these. Each says what the page does now, and then the alternative.
 
-1. **Should TAD and GIT be words?** They're refused, because adding them would replace maps 41, 167,
-   172, 237 and 315. Other words are surely missing too. Making the maps once and keeping them as data
-   would let the book grow, though best takings could still rise.
-2. **What should become of a score if its map is replaced?** It's kept, so an old "58p, perfect" would
+1. **What should become of a score if its map is replaced?** It's kept, so an old "58p, perfect" would
    stand for good on a map whose best is now 55p. It could be dropped, or marked as old. No map has
    been replaced yet.
-3. **Should a reload after midnight stay on yesterday's map?** Without `?map=` in the address it opens
+2. **Should a reload after midnight stay on yesterday's map?** Without `?map=` in the address it opens
    the new day's, and the unfinished round is under "Maps". The page could put the number in the
    address, but a bookmark would then never move on.
-4. **Should a half-made night be saved?** A reload, or opening another map, goes back to the morning
+3. **Should a half-made night be saved?** A reload, or opening another map, goes back to the morning
    before that sale.
-5. **Should there be a redo?** "Turn back a day", "Start again" and "Ride it again" don't ask, and
+4. **Should there be a redo?** "Turn back a day", "Start again" and "Ride it again" don't ask, and
    can't be undone. Only the best takings are kept.
-6. **Should damaged saved text be salvaged?** If any of it can't be read, every map starts afresh
+5. **Should damaged saved text be salvaged?** If any of it can't be read, every map starts afresh
    without a word, and the text is put aside as "onion-rounds.unread". The page never writes such
    text. It could keep the maps that can be read.
 
@@ -47,17 +44,27 @@ There are 366 maps, one for each day of the year, and a link such as `?map=8` op
 browser remembers your round and your best takings on each. Tabs that have the same map open play
 the same round: each follows the other's moves, and drops a sale whose word it hadn't written down.
 
-The word book has about 3,275 words, which can all be made from the 18 starting words. It was
+The word book has about 3,285 words, which can all be made from the 18 starting words. It was
 compiled by hand, without a dictionary, so it's sure to lack some real words. Every map's best
 takings can be had with just those in `everyday.txt`.
 
-## Changing the word book
+## Adding a word
 
-The maps are kept in site/src/rules/maps.txt, so no word can change one. A new word can still raise a
-map's best takings, and a test lists any that differ from site/src/rules/published_maps.txt.
+The maps are data, in site/src/rules/maps.txt, so no word can change one. Never edit that file, or
+published_maps.txt, which pins it. Best takings are worked out from the map and the book, so a new
+word may raise them. In site/src/rules:
 
-A word once accepted stays accepted, since losing it would cut short the saved rounds that used it.
-So each word also goes in site/src/rules/published_words.txt, and a test lists any that are lost.
+1. Add the word, in lower case, to words/everyday.txt, or to words/uncommon.txt if many players
+   wouldn't know it. Hints give the first word that's listed for their letters, everyday ones first.
+2. Add it to published_words.txt too. Never take a word out of that: a word once accepted stays
+   accepted, since losing it would cut short the saved rounds that used it.
+3. Run `stet test`, and see to anything that it lists:
+
+| If a test says | Then |
+|-|-|
+| map 237 needs ting | The best takings now need that word, which may be an old one. Move it to everyday.txt. |
+| map 41 was 47p, and is now 51p | Record the new figure in `risen`, in almanac.tests, and in any page test that names the old one. |
+| map 9 comes home early, with … | No complete round takes as much as that one. Add a word that completes it, or leave the new word out. |
 
 ## The rules that it keeps
 

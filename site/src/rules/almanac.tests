@@ -75,31 +75,49 @@ test "every map's best round is complete, and has only everyday words" {
 
 expect next_map(365) == 366 and next_map(366) == 1
 
-// A map's number, starting word and best takings, and a fingerprint of its names, roads and prices.
-fn summary_of(number: MapNumber) -> Text {
-  best = puzzle(number).best
-  places = best.county.places.map(place => {
+// A fingerprint of a map's names, roads, letters and prices.
+fn fingerprint_of(county: County) -> Text {
+  places = county.places.map(place => {
     neighbors = place.roads.sorted().map(other => "{other}").join(" ")
     offers = place.offers.map(offer => "{Char(offer.letter)}{offer.price}").sorted().join(" ")
     "{place.name}: {neighbors}: {offers}"
   })
 
-  fingerprint = codec.hex(sha256.sha256(places.join("\n"))[..6])
-  "{number} {best.county.starting_word} {best.takings()}p {fingerprint}"
+  codec.hex(sha256.sha256(places.join("\n"))[..6])
 }
 
+// Each map's number, starting word, best takings and fingerprint, as they were first published.
+// This file is never edited.
 const published_maps: Str = embed "published_maps.txt"
 
-// Links and saved scores name a map by its number alone. If this fails after a change to the word
-// book, see "Changing the word book" in README.md.
-test "every number still names the map that was published, with the same best takings" {
+// The best takings that new words have raised since then, by map.
+const risen = Map.of([(41, 51), (167, 58), (172, 58), (237, 58), (315, 56)], pair => pair)
+
+// Links and saved scores name a map by its number alone.
+test "every number still names the map that was published" {
+  published = published_maps.lines()
+  expect published.size == map_count and map_lines.size == map_count
+  for number in 1..=map_count {
+    county = county_of(number)
+    [map, word, _, fingerprint] =
+      published[number - 1].words().list() else panic("it has four parts")
+    expect "{number} {county.starting_word} {fingerprint_of(county)}"
+      == "{map} {word} {fingerprint}"
+  }
+}
+
+// If this fails after a word is added, see "Adding a word" in README.md.
+test "the best takings are as they were published, but for those that have risen" {
   set_time_limit(120s)
   published = published_maps.lines()
-  expect published.size == map_count
   var changes = List<Text>()
   for number in 1..=map_count {
-    summary = summary_of(number)
-    if summary != published[number - 1] { changes.push("{published[number - 1]} is now {summary}") }
+    first = published[number - 1].words().list()[2]
+    expected = if risen.get(number) is some(pence) { "{pence}p" } else { Text(first) }
+    best = "{puzzle(number).best.takings()}p"
+    if best != expected {
+      changes.push("map {number} was {expected}, and is now {best}")
+    }
   }
 
   expect changes == []

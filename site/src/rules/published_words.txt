@@ -4,12 +4,12 @@ so ta te ti to
 ace act add ado ads age ago ahs aid ail aim air ale all alp alt and ant ape apt arc are arm art ash
 asp ate cad cam can cap car cat cep cis col con cos cot dad dag dal dam dap den did die dig din dip
 dis doe dos ear eat eel ego ems end eon era ere erg ern err eta gad gal gam gap gar gas gat gel gem
-gen get gin got had hag ham has hat hem hen her hid hie his hoe hog hot ice ide ids ill ins ion ire
-its lac lad lag lap lat lea led lee leg let lid lie lip lit lot mac mad mag man mar mat med meg meh
+gen get gin git got had hag ham has hat hem hen her hid hie his hoe hog hot ice ide ids ill ins ion ire
+its lac lad lag lap lat lea led lee leg lei let lid lie lip lit lot mac mad mag man mar mat med meg meh
 men met nae nag nah nap nee net nil nip nit nor nos not nth oar oat oca odd ode ohs oil ole one orc
 ore ort pad pal pan par pat pea pec pee peg pen per pet pic pie pig pin pis pit rad rag ram ran rap
 rat rec red rem rep ret rho rid rig rim rip roc rod roe rot sac sad sag sap sat sea sec see set she
-sic sim sin sip sir sis sit sod sol son sot spa tag tam tan tap tar tat tea tee ten the tho tic tie
+sic sim sin sip sir sis sit sod sol son sot spa tad tag tam tan tap tar tat tea tee ten the tho tic tie
 til tin tip tis tit toe tog ton tor
 aced acer aces ache acme acne acre acts adds adit aeon aero aged ages agin ahem aide aids ails aims
 airs alee ales alit aloe alps also alto amen amir anil ante anti ants aped aper apes apse arch arcs
@@ -35,17 +35,17 @@ oars oast oath oats ocas odds odes ogre oils once ones oral orca orcs ores orle 
 page paid pail pain pair pale pall pals pane pang pans pare pars part past pate pats peal pear peas
 peat pecs peed peel peer pees pegs pelt pend pens pert pest pets pica pics pied pier pies pigs pile
 pill pine ping pins pita pits plan plat plea pled plie prat prig race rads rage rags raid rail rain
-rale rami rams rand rang rani rant raps rare rase rash rasp rate rats read real ream reap rear recs
+rale rami rams rand rang rani rant raps rapt rare rase rash rasp rate rats read real ream reap rear recs
 redo reds reed reel rein rend rent reps rest rets rhea rhos rial rice ride rids riel rigs rile rime
-rims rind ring riot ripe rips rise rite road roar rocs rode rods roes role rose rota rote rots sacs
+rims rind ring riot ripe rips rise rite road roan roar rocs rode rods roes role rose rota rote rots sacs
 sage sago sags said sail sale salt same sand sane sang sari sash sate scam scan scar scat seal seam
-sear seas seat secs sect seed seem seen seep seer sees semi send sent sera sere sets sham shed shin
+sear seas seat secs sect seed seem seen seep seer sees semi send sent sera sere sets shad sham shed shin
 shoe shot side sigh sign silo silt sine sing sire sirs site slag slap slat sled slip slit sloe slot
 snag snap snip snit snot soar soca soda sods soil sole sols sore sori sort sots span spar spat spec
-sped spin spit stag star stat stem step stir stoa taco tael tags tail talc tale tame tams tang tans
-tape taps tare tarn tarp tars tart tase tats teal team tear teas tech teed teem teen tees tend tens
+sped spin spit stag star stat stem step stir stoa taco tads tael tags tail talc tale tame tams tang tans
+tape taps tare tarn taro tarp tars tart tase tats teal team tear teas tech teed teem teen tees tend tens
 term tern than them then tics tide tied tier ties tile tilt time tine ting tins tint tips tire tiro
-tits toes toga togs toil tone tons torc tore tori torn tors tosh tram trap tree trig trim trio trip
+tits toes toga togs toil tone tons torc tore tori torn tors tosh toss trad tram trap tree trig trim trio trip
 tsar
 acers ached aches acmes acned acorn acres actor adder adept adios adits adore aegis aeons agent
 agile aided aider aides ailed aimer aired aisle alder alert algid algin alien align aline aloes

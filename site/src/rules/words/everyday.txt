@@ -2,11 +2,11 @@ a i o
 ad ah am an as at do go ha he hi in is it ma me no oh on or pi so to
 ace act add ado ads age ago aid ail aim air ale all alp and ant ape apt arc are arm art ash asp ate
 cad cam can cap car cat con cot dad dam den did die dig din dip doe ear eat eel ego end eon era err
-gal gap gas gel gem get gin got had hag ham has hat hem hen her hid his hoe hog hot ice ill ion its
+gal gap gas gel gem get gin git got had hag ham has hat hem hen her hid his hoe hog hot ice ill ion its
 lad lag lap led lee leg let lid lie lip lit lot mac mad man mar mat men met nag nap net nil nip nit
 nor not oar oat odd ode oil one ore pad pal pan par pat pea peg pen per pet pie pig pin pit rag ram
 ran rap rat red rep rid rig rim rip rod roe rot sac sad sag sap sat sea see set she sin sip sir sit
-sod son spa tag tan tap tar tea tee ten the tic tie tin tip toe tog ton
+sod son spa tad tag tan tap tar tea tee ten the tic tie tin tip toe tog ton
 aced aces ache acne acre acts adds aged ages ahem aide aids ails aims airs ales aloe alps also alto
 amen anti ants aped apes arch arcs arid arms arts cads came cams cane cans cape caps card care carp
 cars cart case cash cast cats cent char chat cite clad clan clap clip clot coal coat coil coin cola
@@ -24,16 +24,16 @@ mean meat meet mend mere mesh mine mint mire mist mite nags nail name nape naps 
 nest nets nice nigh nips nits nose note oars oath oats odds odes ogre oils once ones oral orca ores
 pace pact pads page paid pail pain pair pale pall pals pane pang pans pare pars part past pats peal
 pear peas peat peel peer pegs pelt pens pert pest pets pier pies pigs pile pill pine ping pins pits
-plan plea prig race rage rags raid rail rain rams rang rant raps rare rash rasp rate rats read real
+plan plea prig race rage rags raid rail rain rams rang rant raps rapt rare rash rasp rate rats read real
 ream reap rear redo reds reed reel rein rend rent reps rest rice ride rids rigs rile rims rind ring
 riot ripe rips rise rite road roar rode rods roes role rose rota rote rots sacs sage sags said sail
 sale salt same sand sane sang sari sate scam scan scar seal seam sear seas seat sect seed seem seen
 seep seer sees semi send sent sets sham shed shin shoe shot side sigh sign silt sine sing sire sirs
 site slag slap slat sled slip slit sloe slot snag snap snip soar soda sods soil sole sore sort span
-spar spat sped spin spit stag star stem step stir taco tags tail talc tale tame tang tans tape taps
+spar spat sped spin spit stag star stem step stir taco tads tags tail talc tale tame tang tans tape taps
 tare tarn tarp tars tart teal team tear teas tech teed teem teen tees tend tens term than them then
-tics tide tied tier ties tile tilt time tine tins tint tips tire toes toga togs toil tone tons tore
-torn tram trap tree trig trim trio trip tsar
+tics tide tied tier ties tile tilt time tine ting tins tint tips tire toes toga togs toil tone tons tore
+torn toss tram trap tree trig trim trio trip tsar
 ached aches acorn acres actor adder adept adore aegis agent agile aided aides ailed aired aisle
 alder alert alien align aloes alone alter altos amend amens angel anger angle angst anise antic
 aping arced arise armed arose arson ashen ashes aside aspen asset aster atone cairn caned canes

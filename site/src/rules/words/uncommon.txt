@@ -1,6 +1,6 @@
 eh em en er ho id la lo mi oi pa re ta te ti
 ahs alt cep cis col cos dag dal dap dis dos ems ere erg ern eta gad gam gar gat gen hie ide ids ins ire lac lat
-lea mag med meg meh nae nah nee nos nth oca ohs ole orc ort pec pee pic pis rad rec rem ret rho roc sec sic sim sis
+lea lei mag med meg meh nae nah nee nos nth oca ohs ole orc ort pec pee pic pis rad rec rem ret rho roc sec sic sim sis
 sol sot tam tat tho til tis tit tor
 acer acme adit aeon aero agin alee alit amir anil ante aper apse aril cant carl ceil ceps cere cert
 cess chad ciao cine cist cole cols cosh cote crit dado dags dais dals dang daps dell dene dhal dido
@@ -8,9 +8,9 @@ dint diss dosa doss drat elan emir ergo ergs erne erns erst etas gads gams gars 
 goth grad grim grot hart hast hied hies hoar hoer hora hots icer ides ired lade laic lase lats leas leat
 lech leno ling lino lira lire lite loci mage magi mags marc meds meed mega megs merc mesa meta mete
 mien narc nard neap nils noel noes noir nori oast ocas orcs orle orts pate pecs peed pees pend pica pics
-pied pita plat pled plie prat rads rale rami rand rani rase recs rets rhea rhos rial riel rime rocs sago sash
-scat secs sera sere silo snit snot soca sols sori sots spec stat stoa tael tams tase tats tern ting tiro tits
-torc tori tors tosh
+pied pita plat pled plie prat rads rale rami rand rani rase recs rets rhea rhos rial riel rime roan rocs sago sash
+scat secs sera sere shad silo snit snot soca sols sori sots spec stat stoa tael tams taro tase tats tern tiro tits
+torc tori tors tosh trad
 acers acmes acned adios adits aeons aider aimer algid algin aline amine amirs anils anole antes antis
 antre apers apter arete argot arils artel ascot ashed aspic astir atilt cadre caner cants caret
 carls carte ceils cento ceres certs chads citer clade claro clast cline coati coles corer corse
