@@ -1,6 +1,8 @@
 import test_tabs { BrowserTab, css, open_tab }
 import time
-import ../playing { heading, onions, open_map_8, ride_to_sageford, spend_night, type_letters }
+import ../playing {
+  diary, heading, onions, open_map_8, ride_to_sageford, spend_night, type_letters,
+}
 
 with test_tabs
 
@@ -79,4 +81,29 @@ test "a worse round doesn't replace the player's best" {
   tab.click("Next map")
   tab.click("Map 9")
   expect tab.is_visible("55p, perfect")
+}
+
+// This is what the page saved before TAD was a word, when 47p was the best on map 41.
+const saved_before_tad = `[{"map":41,"stops":[`
+  + `{"sale":{"village":4,"offer":{"letter":116,"price":6}},"word":"relapsed"},`
+  + `{"sale":{"village":7,"offer":{"letter":100,"price":7}},"word":"relapse"},`
+  + `{"sale":{"village":10,"offer":{"letter":114,"price":5}},"word":"asleep"},`
+  + `{"sale":{"village":11,"offer":{"letter":101,"price":5}},"word":"lapse"},`
+  + `{"sale":{"village":12,"offer":{"letter":108,"price":9}},"word":"apes"},`
+  + `{"sale":{"village":9,"offer":{"letter":101,"price":4}},"word":"asp"},`
+  + `{"sale":{"village":6,"offer":{"letter":112,"price":8}},"word":"as"},`
+  + `{"sale":{"village":5,"offer":{"letter":115,"price":3}},"word":"a"}],`
+  + `"is_home":true,"score":{"takings":47,"possible":47}}]`
+
+test "a score that was perfect is set beside today's best, before its map is reopened" {
+  set_time_limit(120s)
+  tab = open_map_8()
+  tab.store(:local, "onion-rounds", saved_before_tad)
+  tab.reload()
+  tab.click("Map 8")
+  expect tab.texts(css("dialog tbody tr > *")) == ["No. 41", "PLASTERED", "47p of 51p"]
+  tab.click("No. 41")
+  expect heading(tab) == "Home, with one onion for the soup"
+  expect diary(tab, 3).join(" ") == "PLASTERED RELAPSED RELAPSE ASLEEP LAPSE APES ASP AS A"
+  expect tab.texts(css(".turn dd")) == ["47p", "51p"]
 }
