@@ -3,8 +3,10 @@ import json { Json }
 import ./almanac { MapNumber, Puzzle }
 import ./round { Round, Stop }
 
-// The most that the player has brought home, and the most that anyone could.
-pub data Score { takings: Int, possible: Int }
+// The most that the player has brought home. `possible` was the best on the day that they did, and
+// may have risen since, so it's private and never shown. It's still saved because an older page,
+// in a tab that's been left open, can't read any of the saved text without it.
+pub type Score { pub readonly takings: Int, possible: Int }
 pub Score is Json
 
 pub data Progress {

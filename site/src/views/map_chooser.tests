@@ -1,8 +1,10 @@
+import random
 import test_tabs { BrowserTab, css, open_tab }
 import time
 import ../playing {
   diary, heading, onions, open_map_8, ride_to_sageford, spend_night, type_letters,
 }
+import ../rules/almanac
 
 with test_tabs
 
@@ -106,4 +108,41 @@ test "a score that was perfect is set beside today's best, before its map is reo
   expect heading(tab) == "Home, with one onion for the soup"
   expect diary(tab, 3).join(" ") == "PLASTERED RELAPSED RELAPSE ASLEEP LAPSE APES ASP AS A"
   expect tab.texts(css(".turn dd")) == ["47p", "51p"]
+}
+
+// The table only draws the rows that are near the window, so this scrolls down to gather them all.
+fn listed_results(tab: BrowserTab) -> Map<Text, Text> {
+  var results = Map<Text, Text>()
+  loop {
+    seen = results.size
+    cells = tab.texts(css("dialog tbody tr > :is(:nth-child(1), :nth-child(3))"))
+    for row in cells.chunks(2) { results[row[0]] = row[1] }
+    if results.size == seen { return results }
+    tab.scroll_by(css("dialog :has(> table)"), 0.0, 400.0)
+  }
+}
+
+test "every map's score is set beside the best that's shown at home, whatever was saved with it" {
+  set_time_limit(5m)
+  var rng = random.new(1), saved = List<Text>(), expected = Map<Text, Text>()
+  for map in 1..=map_count {
+    best = almanac.puzzle(map).best.takings()
+    takings = best - rng.below(3)
+    score = "\{\"takings\":{takings},\"possible\":{takings + rng.below(3)}}"
+    saved.push("\{\"map\":{map},\"score\":{score}}")
+    expected["No. {map}"] = if takings == best {
+      "{takings}p, perfect"
+    } else {
+      "{takings}p of {best}p"
+    }
+  }
+
+  tab = open_map_8()
+  tab.store(:local, "onion-rounds", "[{saved.join(",")}]")
+  tab.reload()
+  tab.click("Map 8")
+  shown = listed_results(tab)
+  expect shown.size == map_count
+  wrong = expected.keys().filter(map => shown.get(map) != expected.get(map))
+  expect wrong == []
 }
