@@ -136,6 +136,16 @@ test "a round and a score that the first version saved still come back" {
   expect tab.is_visible("13p of 55p")
 }
 
+// A tab with an older page may still be open, and would start every map afresh if it couldn't read.
+test "a round and a score are saved just as the first version saved them" {
+  tab = open_map_8()
+  spend_night(tab, "P at Gravy Hill for 4p", "articles")
+  spend_night(tab, "C at Stockpot for 9p", "realist")
+  tab.click("Ride home early")
+  tab.click("End the round")
+  expect tab.stored(:local, "onion-rounds") == first_version
+}
+
 // A tab that's asleep in the background doesn't hear what the others save.
 test "no move from a tab that has missed a save can replace it" {
   tab = open_map_8()

@@ -4,7 +4,9 @@ import json { Json }
 // A place is known by its index in the county. The round starts and ends at the first.
 pub const home = 0
 
-pub type Pence = Int where 1 <= it <= 9
+pub const top_price = 9
+
+pub type Pence = Int where 1 <= it <= top_price
 
 pub data Offer { letter: u8, price: Pence }
 pub Offer is Json

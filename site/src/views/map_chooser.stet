@@ -5,6 +5,7 @@ import widgets/dialog { Dialog }
 import ../game
 import ../rules/almanac { MapNumber, map_count }
 import ../rules/progress { Progress }
+import ../rules/reckoner
 import ../saving
 
 data Line { map: MapNumber, word: Text, result: Text }
@@ -17,12 +18,13 @@ const columns: List<data_table.Column> = [
 ]
 
 fn line_for(progress: Progress) -> Line {
+  best = reckoner.best_takings(progress.map)
   Line {
     map: progress.map,
     word: almanac.starting_word(progress.map).upper_ascii(),
     result: match progress.score {
-      some(score) if score.takings == score.possible => "{score.takings}p, perfect"
-      some(score) => "{score.takings}p of {score.possible}p"
+      some(score) if score.takings == best => "{score.takings}p, perfect"
+      some(score) => "{score.takings}p of {best}p"
       none => "Not home yet"
     },
   }
