@@ -11,42 +11,49 @@ It's a web page written in Stet, whose pages are experimental. It has only been 
     stet prove          # proves the claims
     stet release        # writes the site to site/dist
 
-## Questions for the owner
-
-The spec doesn't settle these. Each says what the page does now, and then the alternative.
-
-1. **What should become of a score if its map is replaced?** It's kept, so an old "58p, perfect" would
-   stand for good on a map whose best is now 55p. It could be dropped, or marked as old. No map has
-   been replaced yet.
-2. **Should a reload after midnight stay on yesterday's map?** Without `?map=` in the address it opens
-   the new day's, and the unfinished round is under "Maps". The page could put the number in the
-   address, but a bookmark would then never move on.
-3. **Should a half-made night be saved?** A reload, or opening another map, goes back to the morning
-   before that sale.
-4. **Should there be a redo?** "Turn back a day", "Start again" and "Ride it again" don't ask, and
-   can't be undone. Only the best takings are kept.
-5. **Should damaged saved text be salvaged?** If any of it can't be read, every map starts afresh
-   without a word, and the text is put aside as "onion-rounds.unread". The page never writes such
-   text. It could keep the maps that can be read.
-
 ## Playing
 
-- **By day,** choose a gold price tag, on the map or the signpost. A sale that would leave no word is
-  refused. You can turn back a day, and "Ask the way" gives the best next sale.
+- **By day,** choose a gold price tag, on the map or the signpost. No village is visited twice, and a
+  sale that would leave no word is refused. You can turn back a day, and "Ask the way" gives the best
+  next sale.
 - **By night,** type the word, tap the onions in order, or drag them. They glow when they spell a
   word. "Hint" gives a letter at a time.
-- **At home,** your takings are set beside the best possible, and you can see the best round. You may
-  ride home early from any village that has a road there.
+- **At home,** your takings are set beside the best possible, and you can see the best round. A
+  complete round is eight sales, but you may ride home early from any village that has a road there.
 - **Ctrl+Z** undoes the sale, or turns back a day. One press undoes one thing, however long it's held.
   Backspace puts back a letter, and repeats if it's held.
 
 There are 366 maps, one for each day of the year, and a link such as `?map=8` opens any of them. The
-browser remembers your round and your best takings on each. Tabs that have the same map open play
+browser remembers your round and your best takings on each. "Maps" lists those takings beside today's
+best, so a score stops being "perfect" if a new word raises that. Tabs that have the same map open play
 the same round: each follows the other's moves, and drops a sale whose word it hadn't written down.
 
 The word book has about 3,285 words, which can all be made from the 18 starting words. It was
 compiled by hand, without a dictionary, so it's sure to lack some real words. Every map's best
 takings can be had with just those in `everyday.txt`.
+
+## Rules and limits
+
+These must always hold:
+
+- A map's number names the same starting word, villages, roads, letters and prices for good, whatever
+  words are added.
+- Any best takings that the page shows come from that map and today's word book, and can be had by a
+  complete round of everyday words.
+- A word once accepted stays accepted, so saved rounds and takings are still there after the book grows.
+
+And these are its limits:
+
+- A reload after midnight opens the new day's map, unless the address names one. The unfinished round
+  is under "Maps".
+- A half-made night isn't saved. A reload, or opening another map, goes back to the morning before
+  that sale.
+- There's no redo. "Turn back a day", "Start again" and "Ride it again" don't ask, and can't be undone.
+  The best takings are kept.
+- If any of the saved text can't be read, every map starts afresh without a word, and the text is put
+  aside as "onion-rounds.unread". The page never writes such text.
+- A tab has the word book that it was loaded with. One that's left open while the book grows sees a
+  round only as far as its first new word, and a move made there goes on from that night.
 
 ## Adding a word
 
@@ -75,7 +82,7 @@ word may raise them. In site/src/rules:
 | Every stop is down a road from the last, and removes exactly one letter, which that village wants, at that village's price. The rest make a word that the book accepts. No village buys twice. Until a round is home, it accepts every stop that keeps these rules. | round | Which words the book accepts is only tested, and so is which sales the page offers. |
 | Riding home ends the round just when there's a road home and no word is waiting to be written, and changes nothing else. Turning back takes away just the last night and its money, and does nothing once the round is home. | round, play | Asking before an early ride home is only tested. |
 | The onions hung at night are the last word less exactly the letter sold, however they're picked, moved or hinted at, and none of those drops or changes the sale. The night can be written down just when they spell a word, and is recorded with that sale and that word. | hanging, play | Where a picked or dragged onion lands, and what a hint says, are only tested. |
-| No round brings home more than the best possible takings, and the best round is itself one that the game accepts, on the same map and with the same book. | planner | The wording of "Ask the way" is only tested. |
+| No round brings home more than the best possible takings, and the best round is itself one that the game accepts, on the same map and with the same book. If a complete round of everyday words takes as much, the best round is complete too, and an everyday word can be spelled on each of its nights. | planner | That there is such a round on every map is only tested, and so are the everyday word being the one shown, the best takings under "Maps" and the wording of "Ask the way". |
 | The round being played is always on the same map as the best round that it's compared with, so the player never beats it. "Show the best round" can't be on before they're home. | play | That the page draws those two rounds' figures, and opens the map that was asked for, is only tested. |
 | A saved round is only changed by a move that was made from that same round, so a tab that's behind can't write over it. Any other move is recorded, and resumes with the same stops, still home or still out. The record reads back from JSON unchanged. Whatever was saved, the round that's resumed keeps the rules. | progress | That the page records each move with the round that it was made from, resumes when it opens a map, and follows other tabs, is only tested. A sale whose word hasn't been written down isn't saved. |
 | Recording a round leaves every other map's round and score alone. A score is replaced just when a recorded round brings home more. | progress | A saved score is trusted, and isn't played through again. If two tabs save within a few milliseconds, the browser can lose one save, and if it's killed it can lose a minute's. |
@@ -83,28 +90,31 @@ word may raise them. In site/src/rules:
 
 The page holds its game in one `Play`, so no handler can make an illegal round or night. The compiler
 checks that no handler writes to the browser's storage except through `saving.save`. That this does
-nothing but record the move is only tested.
-
-**Checked on every call:** each map has a complete round, which comes home with one onion, and its
-best takings need no uncommon word. The almanac proposes maps until one passes. That it gets there is
-only tested, for all 366 numbers.
+nothing but record the move is only tested. The compiler also checks that reading a map never looks a
+word up, and that no view can read the old best that was saved with a score.
 
 **Only tested,** on all 366 maps:
 
-- Each number still gives the villages, roads, prices and best takings that were published.
-- A separate plain model of the rules finds the same best takings.
+- Each number still gives the starting word, villages, roads, letters and prices that were published.
+  Its best takings are as published too, but for those that are recorded as having risen.
+- Its best round is complete, and needs no uncommon word.
+- A separate plain model of the rules finds the same best takings. So does the quicker search that
+  works them out for "Maps" as the page is built, and "Maps" sets every score beside that figure.
 - Every map starts with nine onions, its roads run both ways, and every village can be reached.
 - The page draws just that map's villages, prices and roads, resumes a finished round on it, and shows
   its best takings.
 
 **Only tested,** by examples and random play:
 
-- The book accepts every word in its two lists, and refuses a few that aren't there.
+- The book accepts every word in its two lists, and refuses a few that aren't there. It still accepts
+  every word in published_words.txt, which has all of them.
 - On eight maps, the onions, the diary and the final figures follow a plain model through random
   moves, reloads and changes of map. On two, they do so in two tabs that share the moves.
 - On three maps, each price tag hangs under its village's name, clear of the other tags, and a screen
   reader is told the right prices and roads.
-- A round that the page's first version saved comes back, and two tabs on different maps keep both.
+- Rounds and scores that earlier versions saved come back, and are still saved in the same form. Two
+  tabs on different maps keep both.
+- One press undoes one thing, by the shortcut or a button, however long it's held.
 - Play goes on while the storage is full, and a dialog doesn't disturb a half-made word.
 - Refusals and hints are in sight on small windows.
 - Everything else that the page shows or does: the ridden route, hints, the keyboard, dragging and
@@ -114,7 +124,7 @@ only tested, for all 366 numbers.
 
 | In site/src | |
 |-|-|
-| rules/ | The word book, a round, the planner, the map maker, the game in play and what's saved, with no vars or views |
+| rules/ | The word book, a round, the maps, the planner, the reckoner of every map's best, the game in play and what's saved, with no vars or views |
 | game.stet, saving.stet, keys.stet | The page's state, and what the player can do to it |
 | views/ | The map, the seller, the day, the night, the diary and the dialogs |
 

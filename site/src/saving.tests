@@ -178,4 +178,5 @@ test "saved text that can't be read starts a fresh round, which is then saved" {
   spend_night(tab, "S at Great Wobble for 9p", "particle")
   tab.reload()
   expect diary(tab, 3) == ["PARTICLES", "PARTICLE"]
+  expect tab.stored(:local, "onion-rounds.unread") == first_version.first_bytes(40)
 }

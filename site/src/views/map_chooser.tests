@@ -67,6 +67,15 @@ test "today's map goes by the player's own date" {
   expect tab.texts(css("#maps")) == ["Map 59"]
 }
 
+test "a reload after midnight opens the new day's map, unless the address names one" {
+  (plain, linked) = (open_tab("/"), open_tab("/?map=60"))
+  expect plain.texts(css("#maps")) == ["Map 60"]
+  test_tabs.wait(24h)
+  plain.reload()
+  linked.reload()
+  expect plain.texts(css("#maps")) == ["Map 61"] and linked.texts(css("#maps")) == ["Map 60"]
+}
+
 test "a worse round doesn't replace the player's best" {
   set_time_limit(120s)
   tab = open_map_8()
