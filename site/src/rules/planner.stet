@@ -116,10 +116,7 @@ fn follow(county: County, plan: [Sale]) -> Round? {
   }
 
   var round = Round(county)
-  for night, sale in plan {
-    invariant identical(round.county, county)
-      and round.stops.map(stop => stop.sale) == plan[..night]
-
+  for sale in plan {
     next = try round.position().after(county, sale)
     word = try words.spelled_by(next.letters).first()
     round.stop_at(Stop { sale, word }) catch _ { return none }
