@@ -91,7 +91,8 @@ word may raise them. In site/src/rules:
 The page holds its game in one `Play`, so no handler can make an illegal round or night. The compiler
 checks that no handler writes to the browser's storage except through `saving.save`. That this does
 nothing but record the move is only tested. The compiler also checks that reading a map never looks a
-word up, and that no view can read the old best that was saved with a score.
+word up, and that no view can read the old best that was saved with a score. The proofs assume that
+every line of maps.txt can be read, and a build stops if one can't.
 
 **Only tested,** on all 366 maps:
 

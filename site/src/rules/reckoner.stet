@@ -7,6 +7,7 @@ import ./almanac { MapNumber, map_count }
 import ./county { County, home, top_price }
 import ./words
 
+// Stet notes that this is slow to work out. It adds a second or two to a build.
 const all_best_takings = reckon_all()
 
 pub fn best_takings(map: MapNumber) -> Int { all_best_takings[map - 1] }
@@ -23,7 +24,7 @@ fn reckon_all() -> List<Int> {
   all
 }
 
-// A set of onions is a number, with a bit for each position in the starting word.
+// A set of onions is a number, with a bit for each of the starting word's letters, in order.
 type Spelling {
   // For each letter, the onions that have it.
   onions_with: List<Int>,
@@ -73,8 +74,8 @@ fn ride_on(county: County, spelling: Spelling, ride: Ride, edit best: Int) {
     if ride.visited & (1 << village) != 0 { continue }
     for offer in county.places[village].offers {
       wanted = ride.onions & spelling.onions_with[offer.letter]
-      first_wanted = wanted & -wanted
-      onions = ride.onions - first_wanted
+      lowest_bit = wanted & -wanted
+      onions = ride.onions - lowest_bit
       if wanted == 0 or not spelling.can_spell[onions] { continue }
       next = Ride {
         place: village,
