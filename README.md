@@ -32,6 +32,29 @@ The word book has about 3,285 words, which can all be made from the 18 starting 
 compiled by hand, without a dictionary, so it's sure to lack some real words. Every map's best
 takings can be had with just those in `everyday.txt`.
 
+## Planning in pencil
+
+By day, "Plan" switches the pencil on or off. It's off whenever a map opens, and once the round is home.
+
+- **Pencilling.** A tag, on the map or the signpost, sells nothing and adds a stop to the plan. Each
+  stop is down a road from the last, in a village that isn't sold to or pencilled, and takes a letter
+  that's left. One onion always stays. A sale that the book has refused can still be pencilled.
+- **Seeing it.** The plan is dashed on the map and listed above the diary, with the pencil on or off.
+  It says how many roads Home is, by the shortest way through villages that are still free. It warns
+  if there's no such way, or too few onions for it. It doesn't ask which letters those villages buy.
+- **Changing it,** with the pencil on. A pencilled tag rubs out its stop and all after it. Another tag
+  in that village swaps the letter, if it's left on that day, and later stops stay up to the first
+  that's no longer allowed. The list has the same tags, for the keyboard. Ctrl+Z rubs out the last
+  stop, and "Rub it out" clears the plan. Home on the map does nothing while the pencil is on, but
+  the buttons that ride home, turn back and ask the way work as ever.
+- **Riding it.** "Follow the plan" switches the pencil off and tries the first stop. If that's refused,
+  it says so each time. A night that's written down at the plan's first village takes that stop off,
+  and the rest stay up to the first that's no longer allowed. A night elsewhere clears the plan, and
+  so does riding home. Turning back, "Start again" and "Ride it again" put the undone sales at its
+  front. "Ask the way" and hints ignore it.
+- **Saving.** Each map's plan is saved, and tabs on that map share it. A map with only a plan is "Not
+  home yet" under "Maps". A tab that has missed another's save catches up, and its stroke is dropped.
+
 ## Rules and limits
 
 These must always hold:
@@ -41,6 +64,10 @@ These must always hold:
 - Any best takings that the page shows come from that map and today's word book, and can be had by a
   complete round of everyday words.
 - A word once accepted stays accepted, so saved rounds and takings are still there after the book grows.
+- The plan always starts where the seller is, and can be ridden for exactly the takings that it shows,
+  if each night's letters make a word. Until a night is written down, it starts from that morning.
+- Pencilling never changes a round or the best takings, in any tab.
+- The pencil gives away nothing about the word book or the best round.
 
 And these are its limits:
 
@@ -49,7 +76,8 @@ And these are its limits:
 - A half-made night isn't saved. A reload, or opening another map, goes back to the morning before
   that sale.
 - There's no redo. "Turn back a day", "Start again" and "Ride it again" don't ask, and can't be undone.
-  The best takings are kept.
+  The best takings are kept, and the sales stay in pencil, without their words. What's rubbed out of a
+  plan is gone.
 - If any of the saved text can't be read, every map starts afresh without a word, and the text is put
   aside as "onion-rounds.unread". The page never writes such text.
 - A tab has the word book that it was loaded with. One that's left open while the book grows sees a
