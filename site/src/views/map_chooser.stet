@@ -12,8 +12,8 @@ data Line { map: MapNumber, word: Text, result: Text }
 pub Line is fields.Fields
 
 const columns: List<data_table.Column> = [
-  column("map", "Map", width: 90),
-  column("word", "Onions", width: 150),
+  column("map", "Map"),
+  column("word", "Onions"),
   column("result", "Your best", sortable: false),
 ]
 
@@ -41,7 +41,7 @@ pub view MapChooser(on.close) {
   }
 
   <Dialog aria-label="Maps" on.close={on.close()}>
-    <div class="stack">
+    <div class="stack chooser">
       <h2>"A map for every day of the year"</h2>
       <form on.submit={if @wanted is some(map) { open(map) }}>
         <label>

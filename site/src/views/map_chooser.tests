@@ -155,3 +155,28 @@ test "every map's score is set beside the best that's shown at home, whatever wa
   wrong = expected.keys().filter(map => shown.get(map) != expected.get(map))
   expect wrong == []
 }
+
+test "every word and score under Maps is shown whole, on a phone too" {
+  set_time_limit(120s)
+  tab = open_map_8()
+  tab.resize(each(320, 375, 1280), 700)
+
+  // The first 18 maps have all the starting words.
+  var saved: List<Text> = [`{"map":366}`]
+  for map in 1..=18 {
+    takings = reckoner.best_takings(map) - map % 2
+    saved.push("\{\"map\":{map},\"score\":\{\"takings\":{takings},\"possible\":{takings}}}")
+  }
+
+  tab.store(:local, "onion-rounds", "[{saved.join(",")}]")
+  tab.reload()
+  tab.click("Map 8")
+  list = css("dialog :has(> table)")
+  for _ in 0..3 {
+    expect not tab.overflows_horizontally(css("dialog tbody tr > *"))
+    expect not tab.overflows_horizontally(list) and not tab.overflows_horizontally(css("dialog"))
+    tab.scroll_by(list, 0.0, 300.0)
+  }
+
+  expect tab.is_visible("No. 18")
+}
