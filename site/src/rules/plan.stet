@@ -34,6 +34,23 @@ fn next_stop(round: Round, earlier: [Pencilled], sale: Sale) -> Pencilled? {
 
 pub fn Plan.new(take round: Round) -> Plan { Plan { round } }
 
+// What's still ahead on a route from Home, up to the first stop that's no longer allowed. There's
+// nothing ahead if the round has been to other villages than the route's, or has come home.
+pub fn Plan.along(take round: Round, route: [Sale]) -> Plan {
+  nights = round.stops.size
+  is_on_route =
+    nights <= route.size and route[..nights].map(sale => sale.village) == round.position().sold_to
+  var plan = Plan(round)
+  if is_on_route { plan.extend(route[nights..]) }
+  plan
+}
+
+// The whole way from Home, ridden and then pencilled.
+pub fn Plan.route(self) -> List<Sale> { @round.stops.map(stop => stop.sale) + @sales() }
+
+// The plan after any move. A night uses up the route's next stop, and turning back returns one.
+pub fn Plan.after_move(self, take round: Round) -> Plan { Plan.along(round, @route()) }
+
 pub fn Plan.sales(self) -> List<Sale> { @stops.map(stop => stop.sale) }
 
 pub fn Plan.end(self) -> Position { end_of(@round, @stops) }

@@ -1,4 +1,5 @@
 import ./county { County }
+import ./round { Stop }
 import ./samples { sale, small_county, stop }
 
 fn pencilled(round: Round, sales: [Sale]) -> Plan {
@@ -54,4 +55,32 @@ test "nothing can be pencilled once the round is home" {
   round.stop_at(stop(1, 's', 2, "tea"))
   round.ride_home()
   expect not Plan(round).can_add_more()
+}
+
+test "a night at the plan's first village takes that stop off, with whichever letter" {
+  var round = with_onions("stage")
+  round.stop_at(stop(1, 's', 2, "gate"))
+  plan = pencilled(round, [sale(2, 'e', 3), sale(3, 't', 1)])
+  (night, rest): (Stop, List<Sale>) =
+    each((stop(2, 'e', 3, "tag"), [sale(3, 't', 1)]), (stop(2, 't', 8, "age"), []))
+  round.stop_at(night)
+  expect plan.after_move(round).sales() == rest
+}
+
+test "a night elsewhere clears the plan, even if its stops could follow" {
+  var round = Round(small_county())
+  plan = pencilled(round, [sale(1, 's', 2), sale(2, 'e', 3)])
+  round.stop_at(stop(3, 't', 1, "sea"))
+  expect Plan(round).can_add(sale(2, 'e', 3)) and plan.after_move(round).sales() == []
+}
+
+test "turning back puts the undone sales in front, and riding home clears the plan" {
+  var round = Round(small_county())
+  round.stop_at(stop(1, 's', 2, "tea"))
+  plan = pencilled(round, [sale(2, 'e', 3)])
+  fresh = Round(small_county())
+  expect plan.after_move(fresh).sales() == [sale(1, 's', 2), sale(2, 'e', 3)]
+  round.ride_home()
+  at_home = plan.after_move(round)
+  expect at_home.sales() == [] and at_home.after_move(fresh).sales() == [sale(1, 's', 2)]
 }
