@@ -17,6 +17,7 @@
   --copper: #a8481c;
   --gold: #f4c04e;
   --leaf: #2f6b3c;
+  --graphite: #41464f;
 }
 
 html, body {

@@ -22,7 +22,7 @@ main {
 }
 
 .play { grid-area: play }
-.journal { grid-area: diary }
+.journal { grid-area: diary; display: grid; grid-template-columns: minmax(0, 1fr); gap: 16px }
 .atlas { grid-area: atlas; position: sticky; top: 12px }
 
 .turn { display: grid; gap: 6px; padding: 12px 16px 10px; outline: none; --gap: 6px }
@@ -30,6 +30,21 @@ main {
 .turn :global(p) { margin: 0 }
 .turn :global(.ghost) { padding-inline: 6px }
 .remark { color: var(--copper); font-weight: 700; scroll-margin-bottom: 10px }
+
+/* The plan and the diary are written on ruled paper. */
+.journal :global(section div) { border: 0; border-radius: 0; background: none }
+
+.journal :global(:is(th, td)) {
+  height: auto;
+  padding: 3px 4px;
+  border-bottom: 1px solid #cfdbe6;
+  background: none;
+  font-size: 0.95rem;
+}
+
+.journal :global(th) { color: var(--faded); font-size: 0.8rem }
+.journal :global(:is(th, td):first-child) { width: 1%; border-right: 1px solid #e3a59a; text-align: center }
+.journal :global(.word) { color: var(--navy); font-weight: 700; letter-spacing: 0.06em }
 
 @media (max-width: 860px) {
   .page { padding: 10px 8px 24px }

@@ -12,11 +12,12 @@ import ./views/help { Help }
 import ./views/homecoming { Homecoming }
 import ./views/map_chooser { MapChooser }
 import ./views/night { Night }
+import ./views/plan_sheet { PlanSheet }
 
 const config = site.Config { base: "./" }
 
-// No handler can go around the proved way of recording a round.
-claim never uses Storage.set except [saving.save]
+// No handler can go around the proved way of recording a round, or a plan.
+claim never uses Storage.set except [saving.save, saving.save_plan]
 
 view Page() {
   <div class="page light" on.keydown={keys.press(event)}>
@@ -34,11 +35,14 @@ view Page() {
         <Turn/>
       </div>
       <div class="sheet atlas"><CountyMap/></div>
-      <Diary
-        class="sheet journal"
-        title={if game.is_showing_best { "The best round" } else { "Diary" }}
-        round={game.shown_round}
-      />
+      <div class="journal">
+        if game.is_pencilling or not game.plan.stops.is_empty() { <PlanSheet class="sheet"/> }
+        <Diary
+          class="sheet"
+          title={if game.is_showing_best { "The best round" } else { "Diary" }}
+          round={game.shown_round}
+        />
+      </div>
     </main>
     <dialog.ConfirmDialog/>
   </div>

@@ -4,9 +4,11 @@ import router
 import widgets/dialog
 import ./advice
 import ./rules/almanac { MapNumber }
+import ./rules/plan { Plan }
 import ./rules/play { Play }
 import ./rules/position { Sale }
 import ./rules/progress
+import ./rules/routes
 import ./saving
 import ./wording { capital }
 
@@ -18,6 +20,9 @@ pub var remark = ""
 // Letters that the player has tried to sell today, and found to leave no word.
 var fruitless: List<u8> = []
 
+// While the pencil is on, a price tag changes the plan and sells nothing. It's only on by day.
+pub var is_pencilling = false
+
 pub live puzzle = @play.puzzle
 pub live round = @play.round
 pub live evening = @play.evening
@@ -27,6 +32,8 @@ pub live county = @puzzle.best.county
 pub live position = @round.position()
 pub live can_sell_more = @position.can_sell_more(@county)
 pub live is_stranded = not @can_sell_more and not @position.is_next_to_home(@county)
+
+pub live plan = routes.plan_on(saving.planned, @number, @round)
 
 // The round that's on the map and in the diary.
 pub live shown_round = if @is_showing_best { @puzzle.best } else { @round }
@@ -51,6 +58,7 @@ fn linked_number() -> MapNumber? {
 
 pub fn open_map(map: MapNumber) {
   router.replace("?map={map}")
+  @is_pencilling = false
   if map == @number { return }
   @play = Play.resume(saving.played, almanac.puzzle(map))
   begin_day()
@@ -59,6 +67,7 @@ pub fn open_map(map: MapNumber) {
 fn begin_day() {
   @remark = ""
   @fruitless = []
+  if @round.is_home { @is_pencilling = false }
 }
 
 // Every move that changes the round goes through here, so that it's saved.
@@ -87,7 +96,7 @@ fn catch_up() {
 }
 
 // Whether a sale leaves a word is for the player to find out, so it isn't given away here.
-pub fn can_try(sale: Sale) -> Bool {
+fn can_try(sale: Sale) -> Bool {
   @evening is none
     and not @round.is_home
     and @can_sell_more
@@ -95,14 +104,41 @@ pub fn can_try(sale: Sale) -> Bool {
     and not @fruitless.has(sale.offer.letter)
 }
 
-pub fn sell(sale: Sale) {
-  if not can_try(sale) { return }
+// Whether a price tag is gold.
+pub fn is_on_offer(sale: Sale) -> Bool {
+  if @is_pencilling { @plan.can_add(sale) } else { can_try(sale) }
+}
+
+pub fn choose_tag(sale: Sale) {
+  if @is_pencilling {
+    change_plan(plan => plan.choose(sale))
+  } else if can_try(sale) {
+    sell(sale)
+  }
+}
+
+fn sell(sale: Sale) {
   if @play.sell(sale) {
     @remark = ""
   } else {
     @fruitless.push(sale.offer.letter)
     @remark = "Without that {capital(sale.offer.letter)}, the rest spell nothing in the word book."
   }
+}
+
+pub fn toggle_pencil() {
+  @is_pencilling = not @is_pencilling
+  @remark = ""
+}
+
+// Every stroke of the pencil goes through here, so that it's saved.
+fn change_plan(stroke: fn(edit Plan)) {
+  before = copy @plan
+  var changed = copy before
+  stroke(edit changed)
+  if changed == before { return }
+  @remark = ""
+  saving.save_plan(@puzzle, before, changed)
 }
 
 pub fn ask_the_way() { @remark = advice.directions(@round) }

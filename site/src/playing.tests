@@ -34,6 +34,35 @@ pub fn diary(tab: BrowserTab, column: Int) -> List<Text> {
   tab.texts(css(".diary tbody tr > :nth-child({column})"))
 }
 
+// With the pencil on, chooses each of these on the signpost.
+pub fn pencil(tab: BrowserTab, sales: [Str]) {
+  for sale in sales { tab.click("Pencil {sale}") }
+}
+
+// The sales of a best round.
+pub const long_plan: List<Str> = [
+  "P at Gravy Hill for 4p", "C at Stockpot for 9p", "I at Peel Green for 8p",
+  "R at Sizzlewick for 7p", "T at Chive End for 7p", "L at Broth Abbas for 4p",
+  "E at Sageford for 7p", "S at Great Wobble for 9p",
+]
+
+// Opens map 8 and pencils these, leaving the pencil on.
+pub fn open_with_plan(sales: [Str]) -> BrowserTab {
+  tab = open_map_8()
+  tab.click("Plan")
+  pencil(tab, sales)
+  tab
+}
+
+pub fn is_pencil_on(tab: BrowserTab) -> Bool { tab.attribute("Plan", "aria-pressed") == "true" }
+
+// The plan's list, with lines such as "1, Gravy Hill, P 4p, ACEILRST, 4p".
+pub fn planned(tab: BrowserTab) -> List<Text> {
+  tab.texts(css(".plan tbody tr > *")).chunks(5).map(cells => cells.join(", "))
+}
+
+pub fn way_home(tab: BrowserTab) -> Text { tab.texts(css(".plan .way-home")).join("") }
+
 // The first seven nights of a best round, which take 46p.
 pub fn ride_to_sageford(tab: BrowserTab) {
   spend_night(tab, "P at Gravy Hill for 4p", "recitals")

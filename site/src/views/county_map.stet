@@ -75,7 +75,7 @@ type TagState = sold | open | closed | later
 
 fn state_of(sale: Sale) -> TagState {
   if game.sales.has(sale) { return :sold }
-  if game.can_try(sale) { return :open }
+  if game.is_on_offer(sale) { return :open }
   has_bought = game.sales.any(made => made.village == sale.village)
   if has_bought or not game.on_handlebars.bytes.has(sale.offer.letter) { :closed } else { :later }
 }
@@ -84,7 +84,7 @@ fn state_of(sale: Sale) -> TagState {
 view PriceTag(sale: Sale) {
   offer = sale.offer
 
-  <g class="tag {state_of(sale).name}" role="presentation" on.click={game.sell(sale)}>
+  <g class="tag {state_of(sale).name}" role="presentation" on.click={game.choose_tag(sale)}>
     <rect x="-25" y="-17" width="50" height="34" rx="8"/>
     <text y="8">
       <tspan class="letter">{capital(offer.letter)}</tspan>

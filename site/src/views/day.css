@@ -1,3 +1,7 @@
+header { display: flex; align-items: center; justify-content: space-between; gap: 8px }
+header button { flex: none }
+header button[aria-pressed="true"] { background: var(--graphite); color: var(--cream) }
+
 .signpost { display: grid; gap: 5px; margin: 4px 0; padding: 4px 0; border-left: 7px solid #8a6a48; border-radius: 3px; list-style: none }
 li { display: flex; align-items: center; gap: 6px; margin: 0 }
 

@@ -2,23 +2,34 @@
 import icons { Icon }
 import ../game
 import ../rules/county { home }
-import ../rules/position { Sale }
+import ../rules/plan { Plan }
+import ../rules/position { Position, Sale }
 import ../wording { capital }
 
 pub view Day() {
   live here = game.county.places[game.position.place].name
 
-  <h2>
-    if game.is_stranded {
-      "Stranded at {@here}"
-    } else {
-      "Day {game.round.stops.size + 1}: leaving {@here}"
-    }
-  </h2>
-  <p class="prompt">
-    {prompt(game.can_sell_more, game.round.can_ride_home(), game.round.word().size)}
-  </p>
-  if game.can_sell_more { <Signpost/> }
+  <header>
+    <h2>
+      if game.is_stranded {
+        "Stranded at {@here}"
+      } else {
+        "Day {game.round.stops.size + 1}: leaving {@here}"
+      }
+    </h2>
+    <button aria-pressed={game.is_pencilling} on.click={game.toggle_pencil()}>
+      <Icon name={icons.pencil}/>"Plan"
+    </button>
+  </header>
+  if game.is_pencilling {
+    <p class="prompt">{pencil_prompt(game.plan)}</p>
+    if game.plan.can_add_more() { <Signpost from={game.plan.end()} verb="Pencil"/> }
+  } else {
+    <p class="prompt">
+      {prompt(game.can_sell_more, game.round.can_ride_home(), game.round.word().size)}
+    </p>
+    if game.can_sell_more { <Signpost from={game.position} verb="Sell"/> }
+  }
   <Buttons/>
 }
 
@@ -28,6 +39,13 @@ table prompt(can_sell: Bool, can_ride_home: Bool, onions: Int) -> Str {
   false | true  | _ => "No sale down the road would leave a word."
   false | false | 1 => "The last onion is for the soup, but no road from here leads straight home."
   false | false | _ => "No sale down the road would leave a word, and home is too far."
+}
+
+fn pencil_prompt(plan: Plan) -> Text {
+  end = plan.end()
+  place = plan.round.county.places[end.place].name
+  if not plan.can_add_more() { return "Nothing can be pencilled after {place}." }
+  "Pencil in night {end.sold_to.size + 1}, down the road from {place}."
 }
 
 view Buttons() {
@@ -60,19 +78,19 @@ view Buttons() {
   </div>
 }
 
-view Signpost() {
+view Signpost(from: Position, verb: Str) {
   <ul class="signpost" aria-label="Villages down the road">
-    for village in game.county.roads_from(game.position.place) {
-      if village == home or game.position.sold_to.has(village) { continue }
+    for village in game.county.roads_from(from.place) {
+      if village == home or from.sold_to.has(village) { continue }
       name = game.county.places[village].name
       <li>
         <span class="arm">{name}</span>
         for offer in game.county.offers_at(village) key offer.letter {
           sale = Sale { village, offer }
           <button
-            aria-label="Sell {capital(offer.letter)} at {name} for {offer.price}p"
-            disabled={not game.can_try(sale)}
-            on.click={game.sell(sale)}
+            aria-label="{verb} {capital(offer.letter)} at {name} for {offer.price}p"
+            disabled={not game.is_on_offer(sale)}
+            on.click={game.choose_tag(sale)}
           >
             <b>{capital(offer.letter)}</b>
             " {offer.price}p"

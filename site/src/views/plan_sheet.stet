@@ -1,0 +1,58 @@
+// The plan, written out stop by stop, with how far it leaves the seller from Home.
+import fields
+import extra/data_table { column }
+import ../game
+import ../rules/homeward
+import ../rules/plan { Plan }
+import ../wording { capital }
+
+data Line { night: Int, village: Text, sale: Text, letters: Text, takings: Text }
+pub Line is fields.Fields
+
+const columns: List<data_table.Column> = [
+  column("night", "Night", sortable: false),
+  column("village", "Village", sortable: false, cell_class: "wrap"),
+  column("sale", "Sell", sortable: false),
+  column("letters", "Left", sortable: false, cell_class: "word"),
+  column("takings", "Takings", sortable: false, numeric: true),
+]
+
+fn lines(plan: Plan) -> List<Line> {
+  List.filled_by(plan.stops.size, at => {
+    stop = plan.stops[at]
+    Line {
+      night: plan.round.stops.size + at + 1,
+      village: plan.round.county.places[stop.sale.village].name,
+      sale: "{capital(stop.sale.offer.letter)} {stop.sale.offer.price}p",
+      letters: stop.letters.map(capital).join(""),
+      takings: "{plan.takings_after(at + 1)}p",
+    }
+  })
+}
+
+pub view PlanSheet(...section) {
+  live table = data_table.table(lines(game.plan), line => line.village, columns)
+
+  <section class="plan" aria-label="Plan" tabindex="-1" ...>
+    <h2>"In pencil"</h2>
+    if game.plan.stops.is_empty() {
+      <p>"Nothing is pencilled yet."</p>
+    } else {
+      <data_table.Table table={@table} label="Pencilled stops" cards={false}/>
+    }
+    <WayHome/>
+  </section>
+}
+
+view WayHome() {
+  match homeward.outlook(game.county, game.plan.end()) {
+    :within_reach(0) => {}
+    :within_reach(roads) => <p class="way-home">"{distance(roads)}."</p>
+    :too_few_onions(roads) => <p class="way-home warning">
+      "{distance(roads)}, with too few onions to get there."
+    </p>
+    :no_way => <p class="way-home warning">"There’s no way home from there."</p>
+  }
+}
+
+fn distance(roads: Int) -> Text { "Home is {roads.with_noun("road", "roads")} away" }
