@@ -1,7 +1,7 @@
 import test_tabs { css, open_tab }
 import ./playing {
-  diary, heading, onions, open_map_8, remark, ride_to_sageford, sale_label, spend_night,
-  type_letters,
+  diary, heading, is_pencil_on, long_plan, onions, open_map_8, open_with_plan, pencil, planned,
+  remark, ride_to_sageford, sale_label, spend_night, type_letters,
 }
 import ./rules/almanac
 
@@ -179,4 +179,110 @@ test "saved text that can't be read starts a fresh round, which is then saved" {
   tab.reload()
   expect diary(tab, 3) == ["PARTICLES", "PARTICLE"]
   expect tab.stored(:local, "onion-rounds.unread") == first_version.first_bytes(40)
+}
+
+test "tabs share a plan, and pencilling doesn't disturb a half-made night" {
+  first = open_map_8()
+  first.click("Sell P at Gravy Hill for 4p")
+  type_letters(first, "rec")
+  second = open_with_plan(long_plan[..3])
+  expect planned(first).size == 3 and planned(first) == planned(second) and remark(first) == ""
+  expect heading(first) == "Night 1 at Gravy Hill"
+  expect first.texts(css(".hook:not(.waiting)")) == ["R", "E", "C"]
+  type_letters(first, "itals")
+  first.press("enter")
+  for tab in [first, second] {
+    expect diary(tab, 3) == ["PARTICLES", "RECITALS"]
+    expect planned(tab) == ["2, Stockpot, C 9p, AEILRST, 13p", "3, Peel Green, I 8p, AELRST, 21p"]
+  }
+
+  expect is_pencil_on(second) and not is_pencil_on(first)
+}
+
+test "the pencil goes off when another tab rides home" {
+  first = open_map_8()
+  spend_night(first, "P at Gravy Hill for 4p", "recitals")
+  second = open_with_plan(["C at Stockpot for 9p"])
+  first.click("Ride home early")
+  first.click("End the round")
+  expect second.count(css(".plan")) == 0 and second.count(css(".tag.open")) == 0
+  first.click("Ride it again")
+  expect planned(second) == ["1, Gravy Hill, P 4p, ACEILRST, 4p"] and not is_pencil_on(second)
+}
+
+test "a round that was saved earlier has no plan, and pencilling leaves its text alone" {
+  tab = open_map_8()
+  still_out = first_version.replace(`"is_home":true`, `"is_home":false`)
+  tab.store(:local, "onion-rounds", still_out)
+  tab.reload()
+  expect heading(tab) == "Day 3: leaving Stockpot" and tab.count(css(".plan")) == 0
+  tab.click("Plan")
+  pencil(tab, ["I at Peel Green for 8p"])
+  tab.reload()
+  expect planned(tab) == ["3, Peel Green, I 8p, AELRST, 21p"] and not is_pencil_on(tab)
+  expect tab.stored(:local, "onion-rounds") == still_out
+}
+
+test "pencilling doesn't cost any tab the nights that it couldn't save" {
+  (riding, other) = (open_map_8(), open_map_8())
+  spend_night(riding, "P at Gravy Hill for 4p", "recitals")
+  riding.set_storage_full(true)
+  spend_night(riding, "C at Stockpot for 9p", "saltier")
+  riding.click("Plan")
+  pencil(riding, ["I at Peel Green for 8p"])
+  expect planned(riding) == ["3, Peel Green, I 8p, AELRST, 21p"]
+  riding.set_storage_full(false)
+  other.click("Plan")
+  pencil(other, ["I at Peel Green for 8p"])
+  expect diary(riding, 3) == ["PARTICLES", "RECITALS", "SALTIER"]
+
+  // A stroke that couldn't be saved is kept too, and made again on the newer text.
+  expect planned(riding) == ["3, Peel Green, I 8p, AELRST, 21p"]
+}
+
+test "a tab that has missed a move catches up, and its stroke changes nothing" {
+  tab = open_with_plan([])
+  still_out = first_version.replace(`"is_home":true`, `"is_home":false`)
+  tab.store(:local, "onion-rounds", still_out, is_heard: false)
+  pencil(tab, ["S at Great Wobble for 9p"])
+  expect heading(tab) == "Day 3: leaving Stockpot"
+  expect tab.stored(:local, "onion-rounds") == still_out
+  expect tab.stored(:local, "onion-plans") is none
+}
+
+// P at Gravy Hill, and C at Stockpot.
+const two_stops = `[{"map":8,"sales":[{"village":2,"offer":{"letter":112,"price":4}},`
+  + `{"village":5,"offer":{"letter":99,"price":9}}]}]`
+
+test "a tab that has missed a stroke can't write over it, by pencilling or by riding" {
+  tab = open_map_8()
+  tab.store(:local, "onion-plans", two_stops, is_heard: false)
+  if each(true, false) {
+    tab.click("Plan")
+    pencil(tab, long_plan[..1])
+    expect planned(tab) == ["1, Gravy Hill, P 4p, ACEILRST, 4p", "2, Stockpot, C 9p, AEILRST, 13p"]
+  } else {
+    spend_night(tab, long_plan[0], "recitals")
+    expect planned(tab) == ["2, Stockpot, C 9p, AEILRST, 13p"]
+  }
+}
+
+test "a move that came too late to be saved leaves the plan alone" {
+  tab = open_map_8()
+  tab.click("Sell S at Great Wobble for 9p")
+  tab.store(:local, "onion-rounds", first_version, is_heard: false)
+  tab.store(:local, "onion-plans", two_stops, is_heard: false)
+  type_letters(tab, "particle")
+  tab.press("enter")
+  expect tab.stored(:local, "onion-plans") == two_stops
+}
+
+test "a saved plan that breaks the rules is cut short, and one that can't be read costs no round" {
+  tab = open_map_8()
+  tab.store(:local, "onion-plans", two_stops.replace(`"price":9`, `"price":8`))
+  expect planned(tab) == ["1, Gravy Hill, P 4p, ACEILRST, 4p"]
+  spend_night(tab, long_plan[0], "recitals")
+  tab.store(:local, "onion-plans", two_stops.first_bytes(40))
+  tab.reload()
+  expect diary(tab, 3) == ["PARTICLES", "RECITALS"] and planned(tab) == []
 }

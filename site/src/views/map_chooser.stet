@@ -30,10 +30,15 @@ fn line_for(progress: Progress) -> Line {
   }
 }
 
+// The maps that have only a plan come before those that have been ridden.
+fn lines() -> List<Line> {
+  unridden = saving.planned.filter(route => not saving.played.any(other => other.map == route.map))
+  (unridden.map(route => Progress { map: route.map }) + saving.played).map(line_for)
+}
+
 pub view MapChooser(on.close) {
   var wanted: MapNumber? = game.number
-  live table =
-    data_table.table(saving.played.map(line_for), line => "{line.map}", columns, is_paged: false)
+  live table = data_table.table(lines(), line => "{line.map}", columns, is_paged: false)
 
   fn open(map: MapNumber) {
     game.open_map(map)

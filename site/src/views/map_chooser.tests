@@ -2,7 +2,8 @@ import random
 import test_tabs { BrowserTab, css, open_tab }
 import time
 import ../playing {
-  diary, heading, onions, open_map_8, ride_to_sageford, spend_night, type_letters,
+  diary, heading, is_pencil_on, long_plan, onions, open_map_8, open_with_plan, pencil, planned,
+  ride_to_sageford, spend_night, type_letters,
 }
 import ../rules/almanac
 
@@ -31,6 +32,30 @@ test "each map keeps its own round, and a half-made sale doesn't follow the play
   expect tab.texts(css("dialog tbody tr > *")) == ["No. 8", "PARTICLES", "Not home yet"]
   tab.click("No. 8")
   expect heading(tab) == "Day 2: leaving Gravy Hill" and onions(tab) == "RECITALS"
+}
+
+test "each map keeps its own plan, and the pencil is off whenever one opens" {
+  set_time_limit(120s)
+  tab = open_with_plan(long_plan[..1])
+  choose(tab, "2")
+  expect planned(tab) == [] and not is_pencil_on(tab)
+  tab.click("Map 2")
+  expect tab.texts(css("dialog tbody tr > *")) == ["No. 8", "PARTICLES", "Not home yet"]
+  tab.click("No. 8")
+  expect planned(tab) == ["1, Gravy Hill, P 4p, ACEILRST, 4p"] and not is_pencil_on(tab)
+  tab.click("Plan")
+  choose(tab, "8")
+  expect planned(tab).size == 1 and not is_pencil_on(tab)
+}
+
+test "a map with a plan and a score is listed once, with its score" {
+  tab = open_map_8()
+  sell_one_and_ride_home(tab, "S at Great Wobble for 9p")
+  tab.click("Ride it again")
+  tab.click("Plan")
+  pencil(tab, ["E at Sageford for 7p"])
+  tab.click("Map 8")
+  expect tab.texts(css("dialog tbody tr > *")) == ["No. 8", "PARTICLES", "9p of 55p"]
 }
 
 test "opening the map that's already open keeps tonight's sale and the letters so far" {
