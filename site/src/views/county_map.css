@@ -9,6 +9,8 @@ text { text-anchor: middle; fill: var(--ink) }
 .ridden { fill: none; stroke: var(--copper); stroke-width: 7 }
 .ridden path { stroke-dasharray: 1; animation: ride 0.7s ease-in-out }
 
+.dashed { fill: none; stroke: var(--graphite); stroke-width: 6; stroke-dasharray: 0.06 0.04 }
+
 @keyframes ride {
   from { stroke-dashoffset: 1 }
 }
@@ -22,7 +24,7 @@ text { text-anchor: middle; fill: var(--ink) }
 .letter { font-size: 23px; font-weight: 700 }
 .price { font-size: 17px }
 
-.open { cursor: pointer }
+.open, .choosable { cursor: pointer }
 .tag.open { transition: scale 0.15s }
 .tag.open:hover { scale: 1.15 }
 .tag.open rect { fill: var(--gold); stroke: #8a620c; stroke-width: 2 }
@@ -30,5 +32,12 @@ text { text-anchor: middle; fill: var(--ink) }
 .tag.sold text { fill: var(--cream) }
 .tag.closed rect { fill: #d9e2b8; stroke: #b9c48f }
 .tag.closed text { fill: #8b9469 }
+.tag.pencilled rect { stroke: var(--graphite); stroke-width: 4; stroke-dasharray: 7 4 }
+.tag.pencilled.later rect { fill: #d5d9e0 }
+
+.night-number { pointer-events: none }
+.night-number circle { fill: var(--copper); stroke: var(--cream); stroke-width: 2 }
+.night-number.pencilled circle { fill: var(--graphite) }
+.night-number text { fill: var(--cream); font-size: 26px; font-weight: 700 }
 
 .seller { transition: translate 0.7s ease-in-out; pointer-events: none }

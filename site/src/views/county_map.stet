@@ -7,6 +7,7 @@ import ./scenery { Bicycle, Countryside, Farmhouse, Skyline }
 
 pub view CountyMap() {
   live route = route_of(game.sales, game.round.is_home)
+  live planned = [game.position.place] + game.plan.sales().map(sale => sale.village)
   live seller = point_of(game.number, @route.last() else home)
 
   <svg
@@ -19,10 +20,17 @@ pub view CountyMap() {
     <Countryside map={game.number}/>
     <Roads/>
     <g class="ridden"><Route places={@route}/></g>
-    <g role="presentation" class.open={game.round.can_ride_home()} on.click={game.ride_home()}>
+    <g class="dashed"><Route places={@planned}/></g>
+    // A player who traces a plan back to Home doesn't mean to end the round.
+    <g
+      role="presentation"
+      class.open={game.round.can_ride_home() and not game.is_pencilling}
+      on.click={if not game.is_pencilling { game.ride_home() }}
+    >
       <Village place={home}/>
     </g>
     for place in 1..game.county.places.size { <Village place={place}/> }
+    <NightNumbers/>
     <g class="seller" style.translate="{@seller.x + 60}px {@seller.y - 40}px"><Bicycle/></g>
   </svg>
 }
@@ -46,6 +54,39 @@ view Route(places: [Int]) {
   for leg in 1..places.size {
     <path d={road_path(game.number, places[leg - 1], places[leg])} pathLength="1"/>
   }
+}
+
+// Until tonight's word is written, its village can be both ridden to and pencilled.
+view NightNumbers() {
+  for at, sale in game.sales key sale.village {
+    <NightNumber village={sale.village} night={at + 1} shift={0}/>
+  }
+  for at, stop in game.plan.stops key stop.sale.village {
+    (village, night) = (stop.sale.village, game.round.stops.size + at + 1)
+    is_tonight = game.evening?.sale.village == village
+    if is_tonight and at == 0 { continue }
+    <NightNumber
+      village={village}
+      night={night}
+      shift={if is_tonight { 36 } else { 0 }}
+      class="pencilled"
+    />
+  }
+}
+
+view NightNumber(village: Int, night: Int, shift: Int, ...g) {
+  at = point_of(game.number, village)
+
+  <g
+    class="night-number"
+    transform="translate({at.x - 54 + shift} {at.y - 32})"
+    aria-hidden="true"
+    data-village={village}
+    ...
+  >
+    <circle r="17"/>
+    <text y="9">"{night}"</text>
+  </g>
 }
 
 view Village(place: Int) {
@@ -77,14 +118,28 @@ fn state_of(sale: Sale) -> TagState {
   if game.sales.has(sale) { return :sold }
   if game.is_on_offer(sale) { return :open }
   has_bought = game.sales.any(made => made.village == sale.village)
-  if has_bought or not game.on_handlebars.bytes.has(sale.offer.letter) { :closed } else { :later }
+  if has_bought or not is_left(sale) { :closed } else { :later }
 }
 
-// Tags are for the pointer. The signpost has a button for each sale, which the keyboard can reach.
+// With the pencil on, this goes by what the plan leaves for that village.
+fn is_left(sale: Sale) -> Bool {
+  if not game.is_pencilling { return game.on_handlebars.bytes.has(sale.offer.letter) }
+  if game.plan.stop_in(sale.village) is not none { return game.plan.can_choose(sale) }
+  game.plan.end().letters.has(sale.offer.letter)
+}
+
+// Tags are for the pointer. The keyboard has the same choices on the signpost and in the plan's
+// list.
 view PriceTag(sale: Sale) {
   offer = sale.offer
 
-  <g class="tag {state_of(sale).name}" role="presentation" on.click={game.choose_tag(sale)}>
+  <g
+    class="tag {state_of(sale).name}"
+    class.pencilled={game.plan.sales().has(sale)}
+    class.choosable={game.is_pencilling and game.plan.can_choose(sale)}
+    role="presentation"
+    on.click={game.choose_tag(sale)}
+  >
     <rect x="-25" y="-17" width="50" height="34" rx="8"/>
     <text y="8">
       <tspan class="letter">{capital(offer.letter)}</tspan>
@@ -98,7 +153,13 @@ fn description(place: Int) -> Text {
   village = game.county.places[place]
   roads = listed(village.roads.map(other => game.county.places[other].name))
   if place == home { return "Home. Roads to {roads}." }
-  if game.sales.any(sale => sale.village == place) { return "{village.name} has already bought." }
+  if game.sales.find_where(sale => sale.village == place) is some(at) {
+    return "{village.name} has already bought, on night {at + 1}."
+  }
+
   offers = listed(village.offers.map(offer => "{capital(offer.letter)} for {offer.price}p"))
-  "{village.name} buys {offers}. Roads to {roads}."
+  told = "{village.name} buys {offers}. Roads to {roads}."
+  at = game.plan.stop_in(place) else return told
+  letter = capital(game.plan.stops[at].sale.offer.letter)
+  "{told} {letter} is pencilled for night {game.round.stops.size + at + 1}."
 }

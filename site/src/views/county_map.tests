@@ -1,6 +1,6 @@
 import json
 import test_tabs { BoundingBox, BrowserTab, css, open_tab }
-import ../playing { heading, open_map_8, spend_night }
+import ../playing { heading, long_plan, open_map_8, open_with_plan, pencil, planned, spend_night }
 import ../rules/almanac { MapNumber, map_count }
 import ../rules/county { County }
 import ../rules/progress { Progress }
@@ -41,6 +41,67 @@ test "the map follows the round" {
   stockpot = point_of(8, 5)
   style = tab.attribute(css(".seller"), "style") else ""
   expect style.contains("{stockpot.x + 60}px {stockpot.y - 40}px")
+}
+
+fn night_numbers(tab: BrowserTab, village: Int) -> List<Text> {
+  tab.texts(css(".night-number[data-village='{village}']"))
+}
+
+test "the plan is dashed on from the seller, and each stop has its night's number" {
+  tab = open_map_8()
+  spend_night(tab, long_plan[0], "recitals")
+  tab.click("Plan")
+  tab.click(css("[data-place='5'] .tag", text: "C 9p"))
+  tab.click(css("[data-place='6'] .tag", text: "I 8p"))
+  expect tab.texts(css("[data-place='13'] .tag.closed")) == ["C 4p"]
+  for _ in 0..2 {
+    expect tab.count(css(".ridden path")) == 1 and tab.count(css(".dashed path")) == 2
+    expect tab.attribute(css(".dashed path:first-child"), "d") == road_path(8, 2, 5)
+    expect tab.attribute(css(".dashed path:last-child"), "d") == road_path(8, 5, 6)
+    expect [2, 5, 6].map(village => night_numbers(tab, village)) == [["1"], ["2"], ["3"]]
+    expect tab.texts(css(".night-number.pencilled")) == ["2", "3"]
+    expect tab.texts(css(".tag.pencilled")) == ["C 9p", "I 8p"]
+    tab.click("Plan")
+  }
+
+  expect tab.name_of(css("[data-place='2']")) == "Gravy Hill has already bought, on night 1."
+  expect tab.name_of(css("[data-place='6']")).ends_with(". I is pencilled for night 3.")
+}
+
+test "tonight's village has one number if it's the plan's first, and two if it's a later one" {
+  tab = open_with_plan(long_plan)
+  tab.click("Plan")
+  tab.click("Sell T at Gravy Hill for 6p")
+  expect night_numbers(tab, 2) == ["1"]
+  tab.click("Undo the sale")
+  tab.click("Sell S at Great Wobble for 9p")
+  expect night_numbers(tab, 1) == ["1", "8"] and night_numbers(tab, 2) == ["1"]
+}
+
+test "a tag in a pencilled village swaps its letter, or rubs it out" {
+  tab = open_with_plan(long_plan)
+  r_at_stockpot = css("[data-place='5'] .tag", text: "R 4p")
+  tab.click(r_at_stockpot)
+  swapped: List<Text> = [
+    "1, Gravy Hill, P 4p, ACEILRST, 4p",
+    "2, Stockpot, R 4p, ACEILST, 8p",
+    "3, Peel Green, I 8p, ACELST, 16p",
+  ]
+  expect planned(tab) == swapped
+  expect tab.texts(css("[data-place='6'] .tag.closed")) == ["P 6p"]
+  tab.click(css("[data-place='6'] .tag", text: "P 6p"))
+  expect planned(tab) == swapped
+  tab.click(r_at_stockpot)
+  expect planned(tab) == swapped[..1]
+}
+
+test "with the pencil on, Home on the map doesn't end the round" {
+  tab = open_map_8()
+  spend_night(tab, long_plan[0], "recitals")
+  tab.click("Plan")
+  pencil(tab, long_plan[1..2])
+  tab.click(css(".village.home"))
+  expect tab.count(css("dialog")) == 0 and planned(tab).size == 1
 }
 
 // The place that's drawn at each point, which is written as "x y".
