@@ -141,6 +141,10 @@ fn change_plan(stroke: fn(edit Plan)) {
   saving.save_plan(@puzzle, before, changed)
 }
 
+pub fn rub_out_last() { change_plan(plan => plan.rub_out_last()) }
+
+pub fn rub_out() { change_plan(plan => plan.rub_out()) }
+
 pub fn ask_the_way() { @remark = advice.directions(@round) }
 
 pub fn cancel_sale() {

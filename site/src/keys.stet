@@ -6,7 +6,11 @@ pub type Shortcut = put_back | undo
 
 pub const commands: List<Command<Shortcut>> = [
   Command { id: :put_back, label: "Put back the last letter", keys: "backspace" },
-  Command { id: :undo, label: "Undo the sale, or turn back a day", keys: "mod+z" },
+  Command {
+    id: :undo,
+    label: "Undo the sale, turn back a day, or rub out a pencilled stop",
+    keys: "mod+z",
+  },
 ]
 
 var listener = shortcuts.Listener()
@@ -16,6 +20,7 @@ pub fn press(event: KeyEvent) {
     some(:put_back) => game.put_back_letter()
     // There's no redo, so a key that's held down undoes just one thing.
     some(:undo) if event.repeat => {}
+    some(:undo) if game.is_pencilling => game.rub_out_last()
     some(:undo) => if game.evening is none { game.turn_back() } else { game.cancel_sale() }
     none => spell(event)
   }

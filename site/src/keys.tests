@@ -1,6 +1,7 @@
 import test_tabs { BrowserTab, css }
 import ./playing {
-  diary, heading, onions, open_map_8, remark, ride_to_sageford, spend_night, type_letters,
+  diary, heading, is_pencil_on, long_plan, onions, open_map_8, open_with_plan, pencil, planned,
+  remark, ride_to_sageford, spend_night, type_letters,
 }
 
 with test_tabs
@@ -86,4 +87,51 @@ test "a held Backspace goes on putting letters back" {
   type_letters(tab, "recit")
   hold(tab, ["backspace"], 2)
   expect tab.texts(css(".hook:not(.waiting)")) == ["R", "E"]
+}
+
+test "with the pencil on, Ctrl+Z rubs out stops and never turns back a day" {
+  tab = open_map_8()
+  spend_night(tab, long_plan[0], "recitals")
+  spend_night(tab, long_plan[1], "saltier")
+  tab.click("Plan")
+  pencil(tab, long_plan[2..3])
+  tab.click("Plan")
+  tab.click("Turn back a day")
+  expect planned(tab) == ["2, Stockpot, C 9p, AEILRST, 13p", "3, Peel Green, I 8p, AELRST, 21p"]
+  tab.click("Plan")
+  for left in [1, 0, 0] {
+    tab.press("ctrl+z")
+    expect planned(tab).size == left and diary(tab, 3) == ["PARTICLES", "RECITALS"]
+  }
+}
+
+test "a held Ctrl+Z rubs out just one stop" {
+  tab = open_with_plan(long_plan[..3])
+  hold(tab, ["ctrl", "z"], 5)
+  expect planned(tab).size == 2
+}
+
+// Goes round the page with Tab until a button has the focus, and presses it.
+fn press_by_keys(tab: BrowserTab, label: Str) {
+  for _ in 0..60 {
+    if tab.is_focused(label) { return tab.press("enter") }
+    tab.press("tab")
+  }
+
+  panic("Tab never reaches {label}")
+}
+
+test "the keyboard alone can pencil, swap and rub out" {
+  set_time_limit(120s)
+  tab = open_map_8()
+  press_by_keys(tab, "Plan")
+  for sale in long_plan[..4] { press_by_keys(tab, "Pencil {sale}") }
+  press_by_keys(tab, "Swap to R at Stockpot for 4p")
+  expect planned(tab).last() == "3, Peel Green, I 8p, ACELST, 16p"
+  expect tab.is_disabled("Swap to P at Peel Green for 6p")
+  expect tab.is_focused("Rub out R at Stockpot for 4p")
+  tab.press("enter")
+  expect planned(tab) == ["1, Gravy Hill, P 4p, ACEILRST, 4p"]
+  press_by_keys(tab, "Rub it out")
+  expect planned(tab) == [] and is_pencil_on(tab)
 }

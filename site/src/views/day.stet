@@ -30,6 +30,7 @@ pub view Day() {
     </p>
     if game.can_sell_more { <Signpost from={game.position} verb="Sell"/> }
   }
+  if not game.plan.stops.is_empty() { <PlanButtons/> }
   <Buttons/>
 }
 
@@ -46,6 +47,14 @@ fn pencil_prompt(plan: Plan) -> Text {
   place = plan.round.county.places[end.place].name
   if not plan.can_add_more() { return "Nothing can be pencilled after {place}." }
   "Pencil in night {end.sold_to.size + 1}, down the road from {place}."
+}
+
+view PlanButtons() {
+  <div class="row">
+    if game.is_pencilling {
+      <button on.click={game.rub_out()}><Icon name={icons.eraser}/>"Rub it out"</button>
+    }
+  </div>
 }
 
 view Buttons() {

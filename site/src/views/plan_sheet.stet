@@ -4,9 +4,10 @@ import extra/data_table { column }
 import ../game
 import ../rules/homeward
 import ../rules/plan { Plan }
+import ../rules/position { Sale }
 import ../wording { capital }
 
-data Line { night: Int, village: Text, sale: Text, letters: Text, takings: Text }
+data Line { night: Int, place: Int, village: Text, sale: Text, letters: Text, takings: Text }
 pub Line is fields.Fields
 
 const columns: List<data_table.Column> = [
@@ -22,6 +23,7 @@ fn lines(plan: Plan) -> List<Line> {
     stop = plan.stops[at]
     Line {
       night: plan.round.stops.size + at + 1,
+      place: stop.sale.village,
       village: plan.round.county.places[stop.sale.village].name,
       sale: "{capital(stop.sale.offer.letter)} {stop.sale.offer.price}p",
       letters: stop.letters.map(capital).join(""),
@@ -38,10 +40,41 @@ pub view PlanSheet(...section) {
     if game.plan.stops.is_empty() {
       <p>"Nothing is pencilled yet."</p>
     } else {
-      <data_table.Table table={@table} label="Pencilled stops" cards={false}/>
+      <data_table.Table table={@table} label="Pencilled stops" cards={false}>
+        view cell(line, field) {
+          if field == "village" {
+            <span class="stop">
+              <span class="place">{line.village}</span>
+              if game.is_pencilling { <Tags place={line.place} name={line.village}/> }
+            </span>
+          } else {
+            {@table.cell_text(line, field)}
+          }
+        }
+      </data_table.Table>
     }
     <WayHome/>
   </section>
+}
+
+// A pencilled village's price tags, which the keyboard can't reach on the map.
+view Tags(place: Int, name: Str) {
+  <span class="tags">
+    for offer in game.county.offers_at(place) key offer.letter {
+      sale = Sale { village: place, offer }
+      is_pencilled = game.plan.sales().has(sale)
+      verb = if is_pencilled { "Rub out" } else { "Swap to" }
+      <button
+        class.pencilled={is_pencilled}
+        aria-label="{verb} {capital(offer.letter)} at {name} for {offer.price}p"
+        disabled={not game.plan.can_choose(sale)}
+        on.click={game.choose_tag(sale)}
+      >
+        <b>{capital(offer.letter)}</b>
+        " {offer.price}p"
+      </button>
+    }
+  </span>
 }
 
 view WayHome() {
