@@ -145,6 +145,13 @@ pub fn rub_out_last() { change_plan(plan => plan.rub_out_last()) }
 
 pub fn rub_out() { change_plan(plan => plan.rub_out()) }
 
+// A sale that's been ruled out today is tried again, so that the button never does nothing.
+pub fn follow_plan() {
+  first = @plan.sales().first() else return
+  @is_pencilling = false
+  sell(first)
+}
+
 pub fn ask_the_way() { @remark = advice.directions(@round) }
 
 pub fn cancel_sale() {

@@ -51,6 +51,7 @@ fn pencil_prompt(plan: Plan) -> Text {
 
 view PlanButtons() {
   <div class="row">
+    <button on.click={game.follow_plan()}><Icon name={icons.bike}/>"Follow the plan"</button>
     if game.is_pencilling {
       <button on.click={game.rub_out()}><Icon name={icons.eraser}/>"Rub it out"</button>
     }

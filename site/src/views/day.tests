@@ -1,5 +1,8 @@
 import test_tabs { css }
-import ../playing { heading, onions, open_map_8, remark }
+import ../playing {
+  diary, heading, is_pencil_on, long_plan, onions, open_map_8, open_with_plan, pencil, planned,
+  remark, spend_night, type_letters, way_home,
+}
 
 with test_tabs
 
@@ -38,4 +41,96 @@ test "turning back a day brings the onion back" {
   tab.click("Write it in the diary")
   tab.click("Turn back a day")
   expect heading(tab) == "Day 1: leaving Home" and onions(tab) == "PARTICLES"
+}
+
+test "the long plan is kept, followed home for 55p, and comes back to be ridden again" {
+  set_time_limit(120s)
+  tab = open_with_plan(long_plan)
+  whole = planned(tab)
+  expect whole.size == 8 and whole[7] == "8, Great Wobble, S 9p, A, 55p"
+  expect way_home(tab) == "Home is 1 road away." and tab.count(css(".warning")) == 0
+  expect tab.count(css(".tag.open")) == 0 and tab.count(css(".signpost")) == 0
+  expect playing.prompt(tab) == "Nothing can be pencilled after Great Wobble." and remark(tab) == ""
+  expect not tab.screen().lower_ascii().contains("best")
+
+  tab.reload()
+  tab.visit("/?map=2")
+  tab.visit("/?map=8")
+  expect planned(tab) == whole and not is_pencil_on(tab)
+  for night, word in "recitals saltier alters stale sale sea as a".words().list() {
+    tab.click("Follow the plan")
+    type_letters(tab, word)
+    tab.press("enter")
+    expect planned(tab) == whole[night + 1..]
+  }
+
+  tab.click("Ride home")
+  expect tab.texts(css(".turn dd")) == ["55p", "55p"] and planned(tab) == []
+  tab.click("Ride it again")
+  expect heading(tab) == "Day 1: leaving Home" and onions(tab) == "PARTICLES"
+  expect planned(tab) == whole and diary(tab, 3) == ["PARTICLES"]
+}
+
+test "stops that leave no word are pencilled like any others, and refused only when followed" {
+  tab = open_with_plan(["E at Sageford for 7p", "C at Broth Abbas for 7p"])
+  both: List<Text> = ["1, Sageford, E 7p, ACILPRST, 7p", "2, Broth Abbas, C 7p, AILPRST, 14p"]
+  for _ in 0..2 {
+    expect planned(tab) == both and remark(tab) == ""
+    tab.click("Follow the plan")
+    expect remark(tab) == "Without that E, the rest spell nothing in the word book."
+    expect heading(tab) == "Day 1: leaving Home" and planned(tab) == both and not is_pencil_on(tab)
+    tab.click("Plan")
+  }
+
+  tab.click("Rub it out")
+  pencil(tab, ["E at Sageford for 7p"])
+  expect planned(tab) == both[..1]
+}
+
+test "a night at the first village with another letter keeps the stops that are still allowed" {
+  tab = open_with_plan(long_plan)
+  tab.click("Plan")
+  spend_night(tab, "T at Gravy Hill for 6p", "replicas")
+  expect planned(tab) == [
+    "2, Stockpot, C 9p, AEILPRS, 15p",
+    "3, Peel Green, I 8p, AELPRS, 23p",
+    "4, Sizzlewick, R 7p, AELPS, 30p",
+  ]
+}
+
+test "a sale elsewhere leaves the plan whole until its word is written" {
+  tab = open_with_plan(long_plan)
+  whole = planned(tab)
+  tab.click("Follow the plan")
+  tab.click("Undo the sale")
+  tab.click("Sell S at Great Wobble for 9p")
+  expect planned(tab) == whole and not tab.is_visible("Plan")
+  tab.click("Write it in the diary")
+  expect onions(tab) == "PARTICLE" and planned(tab) == []
+  tab.click("Turn back a day")
+  expect planned(tab) == ["1, Great Wobble, S 9p, ACEILPRT, 9p"]
+}
+
+test "asking the way ignores the plan" {
+  tab = open_with_plan(["S at Great Wobble for 9p"])
+  tab.click("Ask the way")
+  expect remark(tab) == "For the most money from here, sell P at Gravy Hill."
+}
+
+test "a stranded seller can still pencil, and starting again keeps the whole route" {
+  tab = open_map_8()
+  spend_night(tab, "S at Gravy Hill for 2p", "particle")
+  spend_night(tab, "T at Stockpot for 1p", "replica")
+  spend_night(tab, "L at Chive End for 1p", "pacier")
+  expect heading(tab) == "Stranded at Chive End"
+  tab.click("Plan")
+  expect tab.texts(css(".signpost button:enabled")) == ["C 7p", "E 8p", "C 4p", "E 9p", "R 7p"]
+  pencil(tab, ["E at Sizzlewick for 9p"])
+  tab.click("Start again")
+  expect planned(tab) == [
+    "1, Gravy Hill, S 2p, ACEILPRT, 2p",
+    "2, Stockpot, T 1p, ACEILPR, 3p",
+    "3, Chive End, L 1p, ACEIPR, 4p",
+    "4, Sizzlewick, E 9p, ACIPR, 13p",
+  ]
 }

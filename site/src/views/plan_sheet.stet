@@ -35,7 +35,7 @@ fn lines(plan: Plan) -> List<Line> {
 pub view PlanSheet(...section) {
   live table = data_table.table(lines(game.plan), line => line.village, columns)
 
-  <section class="plan" aria-label="Plan" tabindex="-1" ...>
+  <section class="plan" aria-label="In pencil" tabindex="-1" ...>
     <h2>"In pencil"</h2>
     if game.plan.stops.is_empty() {
       <p>"Nothing is pencilled yet."</p>
