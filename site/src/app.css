@@ -24,8 +24,9 @@ main {
 .play { grid-area: play }
 .journal { grid-area: diary; display: grid; grid-template-columns: minmax(0, 1fr); gap: 16px }
 .atlas { grid-area: atlas; position: sticky; top: 12px }
+.pencilling .atlas > :global(.map) { max-height: calc(100svh - 5.5rem) }
 
-.turn { display: grid; gap: 6px; padding: 12px 16px 10px; outline: none; --gap: 6px }
+.turn { display: grid; grid-template-columns: minmax(0, 1fr); gap: 6px; padding: 12px 16px 10px; outline: none; --gap: 6px }
 .turn :global(h2) { margin: 0; color: var(--navy); font-size: 1.3rem }
 .turn :global(p) { margin: 0 }
 .turn :global(.ghost) { padding-inline: 6px }
@@ -60,4 +61,24 @@ main {
   .turn :global(.ghost) { gap: 4px; padding-inline: 2px; font-size: 0.85rem }
   .turn :global(button) { scroll-margin-top: calc(24vw + 8rem) }
   .remark { scroll-margin-top: 24vw }
+}
+
+/* While pencilling, the map and the plan's last stop stay in sight in place of the onions. */
+@media (max-width: 860px) and (orientation: portrait) {
+  .pencilling { display: flex; flex-direction: column; gap: 8px }
+  .pencilling > *, .pencilling .play > :global(*) { width: 100% }
+  .pencilling .play > :global(.handlebars) { position: relative; top: 0; order: -2; border-radius: 14px }
+  .pencilling .atlas { position: sticky; z-index: 2; top: 0; order: -1; margin: 0 }
+  .pencilling .atlas > :global(.map) { max-height: 52svh }
+  .pencilling .turn { border-radius: 14px }
+  .pencilling :global(:is(.turn, button, .remark)) { scroll-margin-top: calc(min(90vw, 52svh) + 4.5rem) }
+}
+
+@media (max-width: 860px) and (orientation: landscape) {
+  .pencilling { display: grid; grid-template-columns: repeat(2, minmax(0, 1fr)); gap: 8px }
+  .pencilling .play { display: block }
+  .pencilling .play > :global(.handlebars) { position: relative; top: 0 }
+  .pencilling .atlas { position: sticky; top: 4px; margin: 0 }
+  .pencilling .turn { border: 0 }
+  .pencilling :global(:is(.turn, button, .remark)) { scroll-margin-top: 0 }
 }

@@ -12,7 +12,7 @@ import ./views/help { Help }
 import ./views/homecoming { Homecoming }
 import ./views/map_chooser { MapChooser }
 import ./views/night { Night }
-import ./views/plan_sheet { PlanSheet }
+import ./views/plan_sheet { LastStop, PlanSheet }
 
 const config = site.Config { base: "./" }
 
@@ -29,12 +29,15 @@ view Page() {
       </hgroup>
       <Menu/>
     </header>
-    <main>
+    <main class.pencilling={game.is_pencilling}>
       <div class="sheet play">
         <Handlebars/>
         <Turn/>
       </div>
-      <div class="sheet atlas"><CountyMap/></div>
+      <div class="sheet atlas">
+        <CountyMap/>
+        if game.is_pencilling { <LastStop/> }
+      </div>
       <div class="journal">
         if game.is_pencilling or not game.plan.stops.is_empty() { <PlanSheet class="sheet"/> }
         <Diary
@@ -70,7 +73,7 @@ view Turn() {
     if game.remark != "" { Window.scroll_into_view("remark") }
   }
 
-  <section class="turn" aria-label="Your turn" tabindex="-1">
+  <section id="turn" class="turn" aria-label="Your turn" tabindex="-1">
     if game.evening is some(evening) {
       <Night evening={evening}/>
     } else if game.round.is_home {

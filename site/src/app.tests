@@ -1,5 +1,5 @@
-import test_tabs { BrowserTab, css }
-import ./playing { onions, open_map_8, remark, type_letters }
+import test_tabs { BoundingBox, BrowserTab, css }
+import ./playing { long_plan, onions, open_map_8, planned, remark, type_letters }
 import ./rules/words
 
 with test_tabs
@@ -70,6 +70,37 @@ test "every kind of remark can be seen, however small the window" {
     tab.tap(target)
     expect_remark_in_sight(tab, height)
   }
+}
+
+fn is_in_window(box: BoundingBox, width: Int, height: Int) -> Bool {
+  0.0 <= box.x <= F64(width) - box.width and 0.0 <= box.y <= F64(height) - box.height
+}
+
+test "on a phone, the whole map and the plan's last stop stay in sight while pencilling" {
+  set_time_limit(3m)
+  (width, height) = each((320, 480), (375, 553), (390, 800), (667, 340), (900, 380))
+  tab = open_phone(width, height)
+  tab.tap("Plan")
+  var targets = long_plan[..6].map(sale => "Pencil {sale}")
+  targets.push(css("[data-place='4'] .tag", text: "E 7p"))
+  targets.extend(["Swap to E at Broth Abbas for 8p", "Ask the way"])
+  for target in targets {
+    // A second tap in the same place, straight away, is taken for a double tap.
+    test_tabs.wait(1s)
+    tab.tap(target)
+    expect is_in_window(tab.bounding_box(css(".map")), width, height)
+    expect is_in_window(tab.bounding_box(css(".last-stop")), width, height)
+    expect not tab.overflows_horizontally(css("html, .turn, .plan :has(> table)"))
+  }
+
+  expect planned(tab).size == 6
+  expect tab.texts(css(".last-stop p"))
+    == ["Night 6: E 8p at Broth Abbas, leaving ALS and 43p.", "Home is 2 roads away."]
+  expect not tab.bounding_box(css(".remark")).overlaps(tab.bounding_box(css(".atlas")))
+  expect is_in_window(tab.bounding_box(css(".remark")), width, height)
+  test_tabs.wait(1s)
+  tab.tap("Follow the plan")
+  expect is_in_window(tab.bounding_box("Write it in the diary"), width, height)
 }
 
 test "pressing things at random never breaks the page" {

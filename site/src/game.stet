@@ -110,11 +110,7 @@ pub fn is_on_offer(sale: Sale) -> Bool {
 }
 
 pub fn choose_tag(sale: Sale) {
-  if @is_pencilling {
-    change_plan(plan => plan.choose(sale))
-  } else if can_try(sale) {
-    sell(sale)
-  }
+  if @is_pencilling { change_plan(plan => plan.choose(sale)) } else if can_try(sale) { sell(sale) }
 }
 
 fn sell(sale: Sale) {
@@ -129,6 +125,9 @@ fn sell(sale: Sale) {
 pub fn toggle_pencil() {
   @is_pencilling = not @is_pencilling
   @remark = ""
+
+  // On a phone, the map and the signpost change places.
+  Window.scroll_into_view("turn")
 }
 
 // Every stroke of the pencil goes through here, so that it's saved.

@@ -58,7 +58,9 @@ pub fn is_pencil_on(tab: BrowserTab) -> Bool { tab.attribute("Plan", "aria-press
 
 // The plan's list, with lines such as "1, Gravy Hill, P 4p, ACEILRST, 4p".
 pub fn planned(tab: BrowserTab) -> List<Text> {
-  tab.texts(css(".plan tbody tr > :not(:has(.place)), .plan .place")).chunks(5).map(cells => cells.join(", "))
+  tab.texts(css(".plan tbody tr > :not(:has(.place)), .plan .place"))
+    .chunks(5)
+    .map(cells => cells.join(", "))
 }
 
 pub fn way_home(tab: BrowserTab) -> Text { tab.texts(css(".plan .way-home")).join("") }

@@ -1,4 +1,4 @@
-.map { display: block; width: 100%; user-select: none }
+.map { display: block; width: 100%; background: #cfdca6; user-select: none }
 .best { --copper: var(--leaf) }
 text { text-anchor: middle; fill: var(--ink) }
 

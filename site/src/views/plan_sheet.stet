@@ -12,7 +12,7 @@ pub Line is fields.Fields
 
 const columns: List<data_table.Column> = [
   column("night", "Night", sortable: false),
-  column("village", "Village", sortable: false, cell_class: "wrap"),
+  column("village", "Village", sortable: false),
   column("sale", "Sell", sortable: false),
   column("letters", "Left", sortable: false, cell_class: "word"),
   column("takings", "Takings", sortable: false, numeric: true),
@@ -57,6 +57,23 @@ pub view PlanSheet(...section) {
   </section>
 }
 
+// This goes under the map, since the list may be out of sight while the player is pencilling.
+pub view LastStop() {
+  <div class="last-stop" role="status">
+    <p>
+      if lines(game.plan).last() is some(line) {
+        "Night {line.night}: {line.sale} at {line.village}, leaving "
+        <b class="letters">{line.letters}</b>
+        " and {line.takings}."
+      } else {
+        "Choose a gold tag to pencil it in."
+      }
+    </p>
+    " "
+    <WayHome/>
+  </div>
+}
+
 // A pencilled village's price tags, which the keyboard can't reach on the map.
 view Tags(place: Int, name: Str) {
   <span class="tags">
@@ -71,7 +88,7 @@ view Tags(place: Int, name: Str) {
         on.click={game.choose_tag(sale)}
       >
         <b>{capital(offer.letter)}</b>
-        " {offer.price}p"
+        <span class="price">" {offer.price}p"</span>
       </button>
     }
   </span>
