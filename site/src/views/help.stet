@@ -22,6 +22,13 @@ pub view Help(on.close) {
         "A complete round makes eight sales, and the last is in a village next to home. The onion "
         "that you keep has to be a word too: A, I or O."
       </p>
+      <p>
+        <b>"Try it in pencil. "</b>
+        "Switch on “Plan”, and tags are pencilled in, not sold. Choose a pencilled tag to rub it out "
+        "with all that follows, or another in that village to swap the letter. The pencil doesn’t "
+        "know which letters make words. “Follow the plan” tries its first stop, and any sales that "
+        "you turn back go into pencil again."
+      </p>
       <p><b>"At home, "</b>"see how near you came to the best possible takings."</p>
       <shortcuts.Sheet commands={keys.commands} class="wide-only"/>
       <button class="primary" on.click={on.close()}>"On your bike"</button>
