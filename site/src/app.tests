@@ -104,6 +104,12 @@ test "on a phone, the whole map and the plan's last stop stay in sight while pen
   expect is_in_window(tab.bounding_box("Write it in the diary"), width, height)
 }
 
+test "the help opens at its beginning, though it's longer than a phone's window" {
+  tab = open_phone(375, 553)
+  tab.tap("How to play")
+  expect is_in_window(tab.bounding_box(css("dialog h2")), 375, 553)
+}
+
 test "pressing things at random never breaks the page" {
   set_time_limit(120s)
   tab = open_map_8()

@@ -5,7 +5,8 @@ import ../keys
 pub view Help(on.close) {
   <Dialog aria-label="How to play" on.close={on.close()}>
     <div class="stack">
-      <h2>"How to play"</h2>
+      // With the focus on the button, a small window would open at the end.
+      <h2 tabindex="-1" autofocus style.outline="none">"How to play"</h2>
       <p>
         <b>"By day, "</b>
         "ride down one road and sell one onion. Each village buys three letters, at its own "
