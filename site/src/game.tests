@@ -1,7 +1,7 @@
 // Plays the page at random beside a plain model, which shares just the maps and the word book.
 import random { Rng }
 import test_tabs { BrowserTab, css, open_tab }
-import ./playing { diary, onions, sale_label, type_letters }
+import ./playing { diary, onions, planned, sale_label, type_letters, way_home }
 import ./rules/county { County }
 import ./rules/words
 
@@ -12,6 +12,8 @@ data Model {
   spelled: List<Text>,
   takings: List<Int> = [0],
   is_home: Bool = false,
+  sold: List<Sale> = [],
+  plan: List<Sale> = [],
 }
 
 fn Model.new(number: MapNumber) -> Model {
@@ -41,7 +43,89 @@ fn Model.choices(self) -> List<(Sale, List<Text>)> {
   found
 }
 
+fn Model.letters_after(self, sales: [Sale]) -> List<u8> {
+  var letters = @word().bytes.sorted()
+  for sale in sales {
+    _ = letters.remove(
+      letters.find(sale.offer.letter) else panic("only an onion that's left is sold")
+    )
+  }
+
+  letters
+}
+
+fn Model.allows(self, earlier: [Sale], sale: Sale) -> Bool {
+  visited = @route + earlier.map(stop => stop.village)
+  letters = @letters_after(earlier)
+  @county.places[visited[visited.size - 1]].roads.has(sale.village)
+    and not visited.has(sale.village)
+    and letters.has(sale.offer.letter)
+    and letters.size > 1
+}
+
+// Makes these the plan, up to the first that's no longer allowed.
+fn Model.keep_allowed(edit self, take sales: List<Sale>) {
+  @plan = []
+  for sale in sales {
+    if not @allows(@plan, sale) { return }
+    @plan.push(sale)
+  }
+}
+
+fn Model.choose(edit self, sale: Sale) {
+  var stops = copy @plan
+  match stops.find_where(stop => stop.village == sale.village) {
+    none => stops.push(sale)
+    some(at) if stops[at] == sale => stops.truncate(at)
+    some(at) => if @allows(stops[..at], sale) { stops[at] = sale }
+  }
+
+  @keep_allowed(stops)
+}
+
+// Every tag on the map, in the order that they're drawn.
+fn Model.tags(self) -> List<Sale> {
+  var tags = List<Sale>()
+  for village, place in @county.places {
+    for offer in place.offers { tags.push(Sale { village, offer }) }
+  }
+
+  tags
+}
+
+fn Model.plan_lines(self) -> List<Text> {
+  var lines = List<Text>(), takings = @takings[@nights()]
+  for at, sale in @plan {
+    takings += sale.offer.price
+    letter = "{Char(sale.offer.letter)}".upper_ascii()
+    left = @letters_after(@plan[..=at]).utf8_lossy().upper_ascii()
+    name = @county.places[sale.village].name
+    lines.push("{@nights() + at + 1}, {name}, {letter} {sale.offer.price}p, {left}, {takings}p")
+  }
+
+  lines
+}
+
+// Spreads out from the plan's end, a road at a time.
+fn Model.way_home(self) -> Text {
+  if @plan.is_empty() { return "" }
+  closed = @route[1..] + @plan.map(sale => sale.village)
+  var reached = Set.of([closed[closed.size - 1]])
+  for roads in 1..@county.places.size {
+    further = reached.keys().flat_map(place => @county.places[place].roads)
+    reached = Set.of(further.filter(place => not closed.has(place)))
+    if not reached.has(0) { continue }
+    is_short = @letters_after(@plan).size - (roads - 1) < 1
+    ending = if is_short { ", with too few onions to get there" } else { "" }
+    return "Home is {roads} {if roads == 1 { "road" } else { "roads" }} away{ending}."
+  }
+
+  "There’s no way home from there."
+}
+
 fn Model.go_back_to(edit self, night: Int) {
+  @plan = @sold[night..] + @plan
+  @sold.truncate(night)
   @route.truncate(night + 1)
   @spelled.truncate(night + 1)
   @takings.truncate(night + 1)
@@ -63,6 +147,37 @@ fn play_night(tab: BrowserTab, edit model: Model, edit rng: Rng) {
   model.takings.push(model.takings[model.nights()] + sale.offer.price)
   model.spelled.push(word)
   model.route.push(sale.village)
+  model.sold.push(sale)
+  is_as_planned = model.plan.first()?.village == sale.village
+  model.keep_allowed(if is_as_planned { model.plan[1..] } else { [] })
+}
+
+// Mostly chooses gold tags, and now and then one in a pencilled village, or any at all.
+fn play_pencil(tab: BrowserTab, edit model: Model, edit rng: Rng) {
+  if model.is_home or rng.below(3) > 0 { return }
+  tab.click("Plan")
+  for _ in 0..rng.below(7) {
+    gold = model.tags().filter(tag => model.allows(model.plan, tag))
+    expect tab.texts(css(".tag.open"))
+      == gold.map(tag => "{Char(tag.offer.letter)}".upper_ascii() + " {tag.offer.price}p")
+
+    kind = rng.below(10)
+    if kind == 0 {
+      tab.press("ctrl+z")
+      _ = model.plan.pop()
+      continue
+    }
+
+    pencilled = model.tags().filter(tag => model.plan.any(stop => stop.village == tag.village))
+    tags = if kind == 1 { model.tags() } else if kind <= 3 { pencilled } else { gold }
+    tag = rng.choice(tags) else continue
+    letter = "{Char(tag.offer.letter)}".upper_ascii()
+    tab.click(css("[data-place='{tag.village}'] .tag", text: "{letter} {tag.offer.price}p"))
+    model.choose(tag)
+    expect planned(tab) == model.plan_lines()
+  }
+
+  tab.click("Plan")
 }
 
 fn play_move(tab: BrowserTab, edit model: Model, edit rng: Rng) {
@@ -73,6 +188,7 @@ fn play_move(tab: BrowserTab, edit model: Model, edit rng: Rng) {
     tab.click(css(".village.home"))
     if model.word().size > 1 { tab.click("End the round") }
     model.is_home = true
+    model.plan = []
   } else if model.nights() > 0 and (model.choices().is_empty() or rng.below(8) == 0) {
     tab.click("Turn back a day")
     model.go_back_to(model.nights() - 1)
@@ -86,6 +202,7 @@ fn expect_shown(tab: BrowserTab, model: Model) {
   expect diary(tab, 2) == model.route.map(place => model.county.places[place].name)
   expect diary(tab, 3) == model.spelled.map(word => word.upper_ascii())
   expect diary(tab, 5) == model.takings.map(pence => "{pence}p")
+  expect planned(tab) == model.plan_lines() and way_home(tab) == model.way_home()
   figures: List<Text> = ["{model.takings[model.nights()]}p", "{model.best}p"]
   expect tab.texts(css(".turn dd")) == if model.is_home { figures } else { [] }
 }
@@ -94,9 +211,12 @@ test "the page agrees with a plain model, across reloads and changes of map" wit
   set_time_limit(5m)
   first: MapNumber = each(31, 172, 237, 366)
   second = almanac.next_map(first)
+  var strokes = random.new(second)
   var rng = random.new(first), models = [Model(first), Model(second)], current = 0
   tab = open_tab("/?map={first}")
   for _ in 0..70 {
+    play_pencil(tab, edit models[current], edit strokes)
+    expect_shown(tab, models[current])
     play_move(tab, edit models[current], edit rng)
     expect_shown(tab, models[current])
     if current == 0 and models[0].is_home {
@@ -111,12 +231,15 @@ test "the page agrees with a plain model, across reloads and changes of map" wit
   }
 }
 
-test "tabs on one map share one round, whichever of them makes each move" with test_tabs {
+test "tabs on one map share one round and one plan, whichever of them makes each move"
+    with test_tabs {
   set_time_limit(5m)
   map: MapNumber = each(8, 100)
-  var rng = random.new(map), model = Model(map)
+  var rng = random.new(map), strokes = random.new(map + 1), model = Model(map)
   tabs = [open_tab("/?map={map}"), open_tab("/?map={map}")]
   for _ in 0..30 {
+    play_pencil(tabs[strokes.below(2)], edit model, edit strokes)
+    for tab in tabs { expect_shown(tab, model) }
     play_move(tabs[rng.below(2)], edit model, edit rng)
     for tab in tabs { expect_shown(tab, model) }
   }
