@@ -132,6 +132,8 @@ pub fn toggle_pencil() {
 
 // Every stroke of the pencil goes through here, so that it's saved.
 fn change_plan(stroke: fn(edit Plan)) {
+  claim never uses saving.save
+
   before = copy @plan
   var changed = copy before
   stroke(edit changed)

@@ -28,6 +28,8 @@ pub fn save(before: Round, play: Play) {
 }
 
 pub fn save_plan(puzzle: Puzzle, before: Plan, plan: Plan) {
+  claim never uses progress.record
+
   @saved.read_again()
   if progress.has_moved_on(@played, puzzle, before.round) { return }
   @saved_plans.change(all => routes.record_stroke(edit all, puzzle.number, before, plan))

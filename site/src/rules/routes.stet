@@ -2,7 +2,7 @@
 // sales in front, so it can't be mistaken for a plan that starts somewhere else.
 import json { Json }
 import ./almanac { MapNumber }
-import ./plan { Plan }
+import ./plan { Plan, undone_sales_go_in_front }
 import ./position { Sale }
 import ./round { Round }
 
@@ -15,21 +15,51 @@ fn route_on(routes: [Route], map: MapNumber) -> List<Sale> {
 
 // A saved plan is pencilled again, so it only gets as far as the rules allow.
 pub fn plan_on(routes: [Route], map: MapNumber, round: Round) -> Plan {
+  claim identical(result.round, round)
+  claim if routes.all(route => route.map != map) { result.stops.is_empty() }
+
   Plan.along(round, route_on(routes, map))
 }
 
+spec fn has_same_others(routes: [Route], earlier: [Route], map: MapNumber) -> Bool {
+  routes.filter(other => other.map != map) == earlier.filter(other => other.map != map)
+}
+
 fn keep(edit routes: List<Route>, map: MapNumber, plan: Plan) {
+  claim plan_on(routes, map, plan.round).sales() == plan.sales()
+  claim has_same_others(routes, old routes, map)
+
   routes.retain(other => other.map != map)
-  if not plan.stops.is_empty() { routes.insert(0, Route { map, sales: plan.route() }) }
+  if plan.stops.is_empty() { return }
+  routes.insert(0, Route { map, sales: plan.route() })
+  proof undone_sales_go_in_front(plan, plan.round)
 }
 
 // Records a stroke of the pencil, which turned the plan `before` into `plan`.
 pub fn record_stroke(edit routes: List<Route>, map: MapNumber, before: Plan, plan: Plan) {
+  // A saved plan is only changed by a stroke that was made on that very plan.
+  claim if plan_on(old routes, map, before.round) == before {
+    plan_on(routes, map, plan.round).sales() == plan.sales()
+  } else {
+    identical(routes, old routes)
+  }
+
+  claim has_same_others(routes, old routes, map)
+
   if plan_on(routes, map, before.round) == before { keep(edit routes, map, plan) }
 }
 
 // Carries the saved plan through a move, which turned the round `before` into `round`.
 pub fn record_move(edit routes: List<Route>, map: MapNumber, before: Round, round: Round) {
+  claim plan_on(routes, map, round).sales()
+    == plan_on(old routes, map, before).after_move(round).sales()
+  claim has_same_others(routes, old routes, map)
+
   plan = plan_on(routes, map, before).after_move(round)
   keep(edit routes, map, plan)
+}
+
+// The browser keeps the list as JSON.
+pub proof fn saved_text_reads_back(routes: List<Route>) {
+  claim json.try_decode<List<Route>>(json.encode(routes)) == some(routes)
 }
