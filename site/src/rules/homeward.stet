@@ -48,15 +48,7 @@ fn shortest_way(county: County, from: Int, closed: [Int]) -> List<Int>? {
 
   if from == home { return some([]) }
   var shortest: List<Int>? = none
-  roads = county.roads_from(from)
-  for tried, next in roads {
-    invariant if shortest is some(known) { leads_home(county, from, closed, known) }
-    invariant every way: List<Int> {
-      if leads_home(county, from, closed, way) and roads[..tried].has(way[0]) {
-        shortest is some(known) and known.size <= way.size
-      }
-    }
-
+  for next in county.roads_from(from) {
     if closed.has(next) { continue }
     rest = shortest_way(county, next, closed + [next]) else continue
     if shortest is some(known) and known.size <= rest.size + 1 { continue }

@@ -184,10 +184,7 @@ pub proof fn can_be_ridden(plan: Plan, nights: [Stop], at: Int) {
     == plan.takings_after(at + 1)
 
   spec ridden = plan.round.stops + nights[..at]
-  prove nights[..at].map(stop => stop.sale.village)
-    == plan.stops[..at].map(stop => stop.sale.village)
   prove position_after(plan.round.county, ridden) == end_of(plan.round, plan.stops[..at])
-  prove next_stop(plan.round, plan.stops[..at], nights[at].sale) == some(plan.stops[at])
 }
 
 pub proof fn a_night_uses_up_the_first_stop(plan: Plan, round: Round, night: Stop) {
@@ -212,8 +209,6 @@ pub proof fn undone_sales_go_in_front(plan: Plan, round: Round) {
   claim plan.after_move(round).sales() == undone + plan.sales()
 
   spec moved = plan.after_move(round)
-  prove plan.route()[round.stops.size..] == undone + plan.sales()
-  prove moved.keeps_what_is_allowed_of(plan.route()[round.stops.size..])
   retraces_the_route(plan, moved, moved.stops.size)
   spec reached = round.stops.size + moved.stops.size
   if reached < plan.route().size { route_goes_on(plan, reached) }
@@ -255,6 +250,5 @@ proof fn retraces_the_route(plan: Plan, other: Plan, stops: Int) {
   if stops > 0 {
     retraces_the_route(plan, other, stops - 1)
     route_goes_on(plan, start + stops - 1)
-    prove other.stops[stops - 1].sale == plan.route()[start + stops - 1]
   }
 }
