@@ -164,6 +164,17 @@ pub proof fn every_stop_keeps_the_rules(plan: Plan, at: Int) {
   claim is_permutation(stop.letters + [stop.sale.offer.letter], before)
 }
 
+pub proof fn letters_stay_in_order(plan: Plan, at: Int) {
+  require 0 <= at < plan.stops.size
+
+  spec letters = plan.stops[at].letters
+  claim every later in 0..letters.size {
+    every earlier in 0..later { letters[earlier] <= letters[later] }
+  }
+
+  if at > 0 { letters_stay_in_order(plan, at - 1) }
+}
+
 // So the word book and the best round have no say in what's offered.
 pub proof fn every_fair_stop_is_offered(plan: Plan, sale: Sale) {
   claim plan.can_add(sale) == keeps_the_rules(plan.round, plan.stops, sale)

@@ -76,6 +76,9 @@ test "the best round is shown on request, and is put away for another try" {
   tab.click("Show the best round")
   tab.click("Ride it again")
   expect diary(tab, 3) == ["PARTICLES"] and tab.count(css(".tag.sold")) == 0
+
+  // It's the player's own sale that comes back in pencil, and none of the best round's.
+  expect playing.planned(tab) == ["1, Great Wobble, S 9p, ACEILPRT, 9p"]
 }
 
 test "a seller with no sale and no road home is stranded" {
