@@ -20,8 +20,8 @@ It's a web page written in Stet, whose pages are experimental. It has only been 
   word. "Hint" gives a letter at a time.
 - **At home,** your takings are set beside the best possible, and you can see the best round. A
   complete round is eight sales, but you may ride home early from any village that has a road there.
-- **Ctrl+Z** undoes the sale, or turns back a day. One press undoes one thing, however long it's held.
-  Backspace puts back a letter, and repeats if it's held.
+- **Ctrl+Z** undoes the sale, or turns back a day. With the pencil on, it rubs out a stop instead. One
+  press undoes one thing, however long it's held. Backspace puts back a letter, and repeats if it's held.
 
 There are 366 maps, one for each day of the year, and a link such as `?map=8` opens any of them. The
 browser remembers your round and your best takings on each. "Maps" lists those takings beside today's
@@ -42,6 +42,7 @@ By day, "Plan" switches the pencil on or off. It's off whenever a map opens, and
 - **Seeing it.** The plan is dashed on the map and listed above the diary, with the pencil on or off.
   It says how many roads Home is, by the shortest way through villages that are still free. It warns
   if there's no such way, or too few onions for it. It doesn't ask which letters those villages buy.
+  While pencilling, the last stop is written under the map, and on a phone both stay in sight.
 - **Changing it,** with the pencil on. A pencilled tag rubs out its stop and all after it. Another tag
   in that village swaps the letter, if it's left on that day, and later stops stay up to the first
   that's no longer allowed. The list has the same tags, for the keyboard. Ctrl+Z rubs out the last
@@ -79,7 +80,8 @@ And these are its limits:
   The best takings are kept, and the sales stay in pencil, without their words. What's rubbed out of a
   plan is gone.
 - If any of the saved text can't be read, every map starts afresh without a word, and the text is put
-  aside as "onion-rounds.unread". The page never writes such text.
+  aside as "onion-rounds.unread". The page never writes such text. Plans have a text of their own,
+  "onion-plans", so that pencilling never writes to the rounds. If that can't be read, only plans are lost.
 - A tab has the word book that it was loaded with. One that's left open while the book grows sees a
   round only as far as its first new word, and a move made there goes on from that night.
 
@@ -114,13 +116,18 @@ word may raise them. In site/src/rules:
 | The round being played is always on the same map as the best round that it's compared with, so the player never beats it. "Show the best round" can't be on before they're home. | play | That the page draws those two rounds' figures, and opens the map that was asked for, is only tested. |
 | A saved round is only changed by a move that was made from that same round, so a tab that's behind can't write over it. Any other move is recorded, and resumes with the same stops, still home or still out. The record reads back from JSON unchanged. Whatever was saved, the round that's resumed keeps the rules. | progress | That the page records each move with the round that it was made from, resumes when it opens a map, and follows other tabs, is only tested. A sale whose word hasn't been written down isn't saved. |
 | Recording a round leaves every other map's round and score alone. A score is replaced just when a recorded round brings home more. | progress | A saved score is trusted, and isn't played through again. If two tabs save within a few milliseconds, the browser can lose one save, and if it's killed it can lose a minute's. |
+| Every pencilled stop is down a road from the last, or from the seller, in a village that isn't sold to or pencilled. It takes a letter that's left, at that village's price, and leaves the rest in alphabetical order, with at least one. Until the round is home, every such stop can be added, whatever the word book says. Given a word for each night's letters, the game accepts the stops in turn, for the plan's running takings. | plan | That the page draws this plan, for the round being played, and offers just those stops, is only tested. |
+| A tag adds, rubs out or swaps a stop as "Planning in pencil" says. A night at the plan's first village takes that stop off and keeps the rest up to the first that isn't allowed. A night elsewhere, or riding home, leaves no plan. Undone sales all go in front of the whole plan. | plan | The last of these supposes that no night's word is empty. That the book has no empty word is only tested, and so is which key or button does what. |
+| The number of roads to Home is that of the shortest way through free villages. There's a warning just when there's no such way, or too few onions for it. | homeward | Its wording, and that it's asked about the plan's end, are only tested. |
+| A saved plan is only changed by a stroke that was made on that same plan, or by being carried through a move. It comes back with the same stops, and leaves other maps' plans alone. Whatever was saved, the plan starts from the round that it's asked for, and keeps the rules. | routes | That the page records each stroke and move, and none from a tab whose round is behind, is only tested. A move saves its round and then its plan, so a browser that's killed between the two can lose the undone sales. |
 | The check behind "Stranded" finds no sale only when the game would accept none. | position | Showing it is only tested. |
 
 The page holds its game in one `Play`, so no handler can make an illegal round or night. The compiler
-checks that no handler writes to the browser's storage except through `saving.save`. That this does
-nothing but record the move is only tested. The compiler also checks that reading a map never looks a
-word up, and that no view can read the old best that was saved with a score. The proofs assume that
-every line of maps.txt can be read, and a build stops if one can't.
+checks that no handler writes to the browser's storage except through `saving.save` and
+`saving.save_plan`, and that a stroke of the pencil never records a round. That those two do nothing
+else is only tested. The compiler also checks that reading a map never looks a word up, and that no view
+can read the old best that was saved with a score. The proofs assume that every line of maps.txt can be
+read, and a build stops if one can't.
 
 **Only tested,** on all 366 maps:
 
@@ -137,28 +144,31 @@ every line of maps.txt can be read, and a build stops if one can't.
 
 - The book accepts every word in its two lists, and refuses a few that aren't there. It still accepts
   every word in published_words.txt, which has all of them.
-- On eight maps, the onions, the diary and the final figures follow a plain model through random
-  moves, reloads and changes of map. On two, they do so in two tabs that share the moves.
+- On eight maps, the onions, the diary, the plan and the final figures follow a plain model through
+  random moves, pencilling, reloads and changes of map. On two, they do so in two tabs that share them.
+- Pencilling leaves the saved rounds' text, and another tab's half-made night, as they were. It goes on
+  as usual after a refusal, and when the seller is stranded. The keyboard can do all of it.
 - On three maps, each price tag hangs under its village's name, clear of the other tags, and a screen
   reader is told the right prices and roads.
 - Rounds and scores that earlier versions saved come back, and are still saved in the same form. Two
   tabs on different maps keep both.
 - One press undoes one thing, by the shortcut or a button, however long it's held.
 - Play goes on while the storage is full, and a dialog doesn't disturb a half-made word.
-- Refusals and hints are in sight on small windows.
-- Everything else that the page shows or does: the ridden route, hints, the keyboard, dragging and
+- Refusals and hints are in sight on small windows, and so are the map and the plan's last stop while
+  pencilling. "Maps" shows its words and scores whole, down to 320 pixels wide, in one set of fonts.
+- Everything else that the page shows or does: the ridden and dashed routes, hints, the keyboard, dragging and
   touch.
 
 ## The code
 
 | In site/src | |
 |-|-|
-| rules/ | The word book, a round, the maps, the planner, the reckoner of every map's best, the game in play and what's saved, with no vars or views |
+| rules/ | The word book, a round, the maps, the planner of the best round, the reckoner of every map's best, the player's plan and its way home, the game in play and what's saved, with no vars or views |
 | game.stet, saving.stet, keys.stet | The page's state, and what the player can do to it |
-| views/ | The map, the seller, the day, the night, the diary and the dialogs |
+| views/ | The map, the seller, the day, the night, the plan, the diary and the dialogs |
 
 It uses Stet's look, icons, dialogs and shortcuts, extra/sortable for the onions and extra/data_table
-for the diary and the list of maps. It leaves out these parts:
+for the diary, the plan and the list of maps. It leaves out these parts:
 
 - extra/zoomable, because a loop is planned on the whole map at once. On a phone, the signpost has
   large buttons for the same sales.
