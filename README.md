@@ -56,6 +56,19 @@ By day, "Plan" switches the pencil on or off. It's off whenever a map opens, and
 - **Saving.** Each map's plan is saved, and tabs on that map share it. A map with only a plan is "Not
   home yet" under "Maps". A tab that has missed another's save catches up, and its stroke is dropped.
 
+## Turning back to a night
+
+Each line of the diary, night 0 included, has a button, "Turn back to here". It puts the seller in that
+night's place on the next morning, with that night's word. That night and the earlier ones stay, and the
+later sales go to the front of the plan, without their words. The pencil stays on or off.
+
+- By day, the last line has no button. During a half-made night, no line has one.
+- At home every line has one, and the round is then open again. The last line's only undoes the ride
+  home, and doesn't bring back a plan that the ride cleared.
+- The best round's lines have none, since those nights aren't yours. "Show my round" brings them back.
+- A press brings the new day into sight, and moves the keyboard's focus to its heading. One press turns
+  back once, however long it's held. It's saved, and other tabs follow it, like any other move.
+
 ## Rules and limits
 
 These must always hold:
@@ -69,6 +82,9 @@ These must always hold:
   if each night's letters make a word. Until a night is written down, it starts from that morning.
 - Pencilling never changes a round or the best takings, in any tab.
 - The pencil gives away nothing about the word book or the best round.
+- Turning back to a night leaves exactly the round up to that night, and loses none of the later sales
+  from the plan.
+- Turning back never lowers the best takings under "Maps".
 
 And these are its limits:
 
@@ -76,9 +92,9 @@ And these are its limits:
   is under "Maps".
 - A half-made night isn't saved. A reload, or opening another map, goes back to the morning before
   that sale.
-- There's no redo. "Turn back a day", "Start again" and "Ride it again" don't ask, and can't be undone.
-  The best takings are kept, and the sales stay in pencil, without their words. What's rubbed out of a
-  plan is gone.
+- There's no redo. "Turn back a day", "Turn back to here", "Start again" and "Ride it again" don't ask,
+  and can't be undone. The best takings are kept, and the sales stay in pencil, without their words.
+  What's rubbed out of a plan is gone.
 - If any of the saved text can't be read, every map starts afresh without a word, and the text is put
   aside as "onion-rounds.unread". The page never writes such text. Plans have a text of their own,
   "onion-plans", so that pencilling never writes to the rounds. If that can't be read, only plans are lost.
