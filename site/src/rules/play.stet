@@ -147,6 +147,25 @@ pub fn Play.turn_back(edit self) {
   @round.turn_back()
 }
 
+// By day, the seller is already where the last night was. The best round's nights aren't theirs.
+pub fn Play.can_turn_back_to(self, night: Int) -> Bool {
+  last = if @round.is_home { @round.stops.size } else { @round.stops.size - 1 }
+  @evening is none and not @is_showing_best and 0 <= night <= last
+}
+
+// Goes back to the morning after a night of the diary, where night 0 is the start.
+pub fn Play.turn_back_to(edit self, night: Int) {
+  claim if old @can_turn_back_to(night) {
+    @round.stops == (old @round.stops)[..night] and not @round.is_home
+  } else {
+    identical(self, old self)
+  }
+
+  claim identical(self, Play { ..old self, round: @round })
+
+  if @can_turn_back_to(night) { @round.turn_back_to(night) }
+}
+
 pub fn Play.can_ride_home(self) -> Bool { @evening is none and @round.can_ride_home() }
 
 pub fn Play.ride_home(edit self) {

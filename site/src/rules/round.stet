@@ -89,6 +89,15 @@ pub fn Round.turn_back(edit self) {
   if not @is_home { _ = @stops.pop() }
 }
 
+// Keeps the nights up to this one, and opens the round again if it had come home.
+pub fn Round.turn_back_to(edit self, night: Int) {
+  require 0 <= night <= @stops.size
+  claim identical(@county, old @county) and @stops == (old @stops)[..night] and not @is_home
+
+  @is_home = false
+  @stops.truncate(night)
+}
+
 // The brief's rules in its own words, which don't lean on how Position decides a sale.
 pub proof fn every_stop_keeps_the_rules(round: Round, night: Int) {
   require 0 <= night < round.stops.size

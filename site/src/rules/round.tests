@@ -62,3 +62,14 @@ test "turning back returns the onion and the money" {
   round.turn_back()
   expect round == Round(small_county())
 }
+
+test "turning back to a night keeps it and those before, and opens a round that was home" {
+  nights = [stop(1, 's', 2, "tea"), stop(2, 'e', 3, "at"), stop(3, 't', 1, "a")]
+  var round = Round(small_county())
+  for night in nights { round.stop_at(night) }
+  if each(true, false) { round.ride_home() }
+  (night, word, takings) = each((0, "seat", 0), (1, "tea", 2), (2, "at", 5), (3, "a", 6))
+  round.turn_back_to(night)
+  expect round.stops == nights[..night] and not round.is_home
+  expect round.word() == word and round.takings() == takings
+}
