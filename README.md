@@ -183,10 +183,9 @@ read, and a build stops if one can't.
 | game.stet, saving.stet, keys.stet | The page's state, and what the player can do to it |
 | views/ | The map, the seller, the day, the night, the plan, the diary and the dialogs |
 
-It uses Stet's look, icons, dialogs and shortcuts, extra/sortable for the onions and extra/data_table
-for the diary, the plan and the list of maps. It leaves out these parts:
+It uses Stet's look, icons, dialogs and shortcuts, tooltips for the diary's buttons, extra/sortable for the
+onions and extra/data_table for the diary, the plan and the list of maps. It leaves out these parts:
 
 - extra/zoomable, because a loop is planned on the whole map at once. On a phone, the signpost has
   large buttons for the same sales.
 - Toasts, because a hint or a refusal should stay beside the onions until the next move.
-- Tooltips, because every button has its words on it.

@@ -1,6 +1,7 @@
 import icons { Icon }
 import site
 import widgets/dialog
+import widgets/tooltips
 import ./game
 import ./keys
 import ./saving
@@ -48,6 +49,7 @@ view Page() {
       </div>
     </main>
     <dialog.ConfirmDialog/>
+    <tooltips.Tooltips/>
   </div>
 }
 

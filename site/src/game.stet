@@ -205,6 +205,13 @@ pub fn turn_back() {
   make_move(play => play.turn_back())
 }
 
+pub fn can_turn_back_to(night: Int) -> Bool { @play.can_turn_back_to(night) }
+
+pub fn turn_back_to(night: Int) {
+  if not can_turn_back_to(night) { return }
+  make_move(play => play.turn_back_to(night))
+}
+
 pub action ride_home() {
   skip if running
 

@@ -65,13 +65,47 @@ pub fn planned(tab: BrowserTab) -> List<Text> {
 
 pub fn way_home(tab: BrowserTab) -> Text { tab.texts(css(".plan .way-home")).join("") }
 
-// The first seven nights of a best round, which take 46p.
-pub fn ride_to_sageford(tab: BrowserTab) {
+// The first four nights of a best round, which take 28p.
+pub fn ride_to_sizzlewick(tab: BrowserTab) {
   spend_night(tab, "P at Gravy Hill for 4p", "recitals")
   spend_night(tab, "C at Stockpot for 9p", "saltier")
   spend_night(tab, "I at Peel Green for 8p", "alters")
   spend_night(tab, "R at Sizzlewick for 7p", "stale")
+}
+
+// The first seven, which take 46p.
+pub fn ride_to_sageford(tab: BrowserTab) {
+  ride_to_sizzlewick(tab)
   spend_night(tab, "T at Chive End for 7p", "sale")
   spend_night(tab, "L at Broth Abbas for 4p", "sea")
   spend_night(tab, "E at Sageford for 7p", "as")
+}
+
+// A complete round that ends 8p short of the best.
+pub fn ride_home_with_47p(tab: BrowserTab) {
+  ride_to_sizzlewick(tab)
+  spend_night(tab, "E at Spoke Poges for 9p", "salt")
+  spend_night(tab, "L at Broth Abbas for 4p", "sat")
+  spend_night(tab, "S at Sageford for 2p", "at")
+  spend_night(tab, "T at Great Wobble for 4p", "a")
+  tab.click("Ride home")
+}
+
+pub fn turn_back_button(night: Int) -> Text { "Turn back to here, night {night}" }
+
+// The nights whose lines in the diary have that button.
+pub fn nights_with_button(tab: BrowserTab) -> List<Text> {
+  tab.texts(css(".diary tbody tr:has(button) > :first-child"))
+}
+
+// What's shown once the 47p round has been turned back to night 4.
+pub fn expect_back_at_sizzlewick(tab: BrowserTab) {
+  expect heading(tab) == "Day 5: leaving Sizzlewick" and onions(tab) == "STALE"
+  expect diary(tab, 3) == ["PARTICLES", "RECITALS", "SALTIER", "ALTERS", "STALE"]
+  expect diary(tab, 5) == ["0p", "4p", "13p", "21p", "28p"]
+  expect planned(tab)
+    == [
+      "5, Spoke Poges, E 9p, ALST, 37p", "6, Broth Abbas, L 4p, AST, 41p",
+      "7, Sageford, S 2p, AT, 43p", "8, Great Wobble, T 4p, A, 47p",
+    ]
 }

@@ -1,7 +1,8 @@
 import test_tabs { css, open_tab }
 import ./playing {
-  diary, heading, is_pencil_on, long_plan, onions, open_map_8, open_with_plan, pencil, planned,
-  remark, ride_to_sageford, sale_label, spend_night, type_letters,
+  diary, expect_back_at_sizzlewick, heading, is_pencil_on, long_plan, onions, open_map_8,
+  open_with_plan, pencil, planned, remark, ride_home_with_47p, ride_to_sageford, sale_label,
+  spend_night, turn_back_button, type_letters,
 }
 import ./rules/almanac
 
@@ -56,6 +57,15 @@ test "a tab follows the round that another has saved, and says so" {
   spend_night(second, "S at Great Wobble for 9p", "particle")
   expect heading(first) == "Day 2: leaving Great Wobble" and onions(first) == "PARTICLE"
   expect remark(first) == "This round has moved on in another tab." and remark(second) == ""
+}
+
+test "a tab follows another back to a night, even from the best round" {
+  set_time_limit(120s)
+  (first, second) = (open_map_8(), open_map_8())
+  ride_home_with_47p(first)
+  if each(false, true) { second.click("Show the best round") }
+  first.click(turn_back_button(4))
+  for tab in [first, second] { expect_back_at_sizzlewick(tab) }
 }
 
 test "a yes to riding home doesn't end a round that has moved on since the question" {
@@ -148,6 +158,7 @@ test "a round and a score are saved just as the first version saved them" {
 
 // A tab that's asleep in the background doesn't hear what the others save.
 test "no move from a tab that has missed a save can replace it" {
+  set_time_limit(120s)
   tab = open_map_8()
   spend_night(tab, "P at Great Wobble for 8p", "articles")
   (earlier_clicks, move): (List<Text>, Text) = each(
@@ -155,6 +166,8 @@ test "no move from a tab that has missed a save can replace it" {
     (["Sell S at Sageford for 2p"], "Write it in the diary"),
     (["Ride home early"], "End the round"),
     (["Ride home early", "End the round"], "Ride it again"),
+    ([], turn_back_button(0)),
+    (["Ride home early", "End the round"], turn_back_button(1)),
   )
   for target in earlier_clicks { tab.click(target) }
   tab.store(:local, "onion-rounds", first_version, is_heard: false)

@@ -1,6 +1,8 @@
-// The diary lists a round's shrinking words and its takings.
+// The diary lists a round's shrinking words and its takings, and turns back to any of its nights.
 import fields
+import icons { Icon }
 import extra/data_table { column }
+import ../game
 import ../rules/round { Round }
 import ../wording { capital }
 
@@ -13,6 +15,7 @@ const columns: List<data_table.Column> = [
   column("word", "Word", sortable: false, cell_class: "word"),
   column("sold", "Sold", sortable: false),
   column("takings", "Takings", sortable: false, numeric: true),
+  data_table.actions_column("Turn back"),
 ]
 
 fn entries(round: Round) -> List<Entry> {
@@ -42,7 +45,23 @@ pub view Diary(title: Str, round: Round, ...section) {
       <h2>{title}</h2>
       <p>"Takings " <b>"{round.takings()}p"</b></p>
     </header>
-    <data_table.Table table={@table} label={title} cards={false}/>
+    <data_table.Table table={@table} label={title} cards={false}>
+      view cell(entry, field) {
+        if field != "actions" {
+          {@table.cell_text(entry, field)}
+        } else if game.can_turn_back_to(entry.night) {
+          <button
+            class="ghost icon"
+            aria-label="Turn back to here, night {entry.night}"
+            data-tip="Turn back to here"
+            data-tip-side="right"
+            on.click={game.turn_back_to(entry.night)}
+          >
+            <Icon name={icons.undo_2}/>
+          </button>
+        }
+      }
+    </data_table.Table>
     if round.stops.is_empty() {
       <p class="blank">"Tyres pumped, beret on. Nothing sold yet."</p>
     }

@@ -1,5 +1,9 @@
-import test_tabs { css }
-import ../playing { diary, open_map_8, spend_night }
+import test_tabs { BrowserTab, css }
+import ../playing {
+  diary, expect_back_at_sizzlewick, heading, is_pencil_on, long_plan, nights_with_button, onions,
+  open_map_8, pencil, planned, ride_home_with_47p, ride_to_sageford, spend_night, turn_back_button,
+  type_letters,
+}
 
 with test_tabs
 
@@ -18,4 +22,112 @@ test "the diary has each night's word and a running total, and forgets a day tha
   tab.click("Turn back a day")
   expect diary(tab, 3) == ["PARTICLES", "RECITALS"]
   expect tab.texts(css(".diary header b")) == ["4p"]
+}
+
+fn takings(tab: BrowserTab) -> Text { tab.texts(css(".diary header b")).join("") }
+
+fn best_under_maps(tab: BrowserTab) -> Text {
+  tab.click("Map 8")
+  best = tab.texts(css("dialog tbody tr > :last-child")).join("")
+  tab.click("Close")
+  best
+}
+
+fn ride_home_early(tab: BrowserTab) {
+  tab.click("Ride home early")
+  tab.click("End the round")
+}
+
+test "a round that's home turns back to a night, with its later sales in pencil" {
+  set_time_limit(120s)
+  tab = open_map_8()
+  ride_home_with_47p(tab)
+  expect nights_with_button(tab) == ["0", "1", "2", "3", "4", "5", "6", "7", "8"]
+  tab.click(turn_back_button(4))
+  for _ in 0..2 {
+    expect_back_at_sizzlewick(tab)
+    expect takings(tab) == "28p" and not is_pencil_on(tab)
+    expect best_under_maps(tab) == "47p of 55p"
+    tab.reload()
+  }
+}
+
+test "another ending can raise the best takings, and never lowers them" {
+  set_time_limit(120s)
+  tab = open_map_8()
+  ride_home_with_47p(tab)
+  tab.click(turn_back_button(4))
+  spend_night(tab, "T at Chive End for 7p", "sale")
+  spend_night(tab, "L at Broth Abbas for 4p", "sea")
+  spend_night(tab, "E at Sageford for 7p", "as")
+  spend_night(tab, "S at Great Wobble for 9p", "a")
+  tab.click("Ride home")
+  expect tab.texts(css(".turn dd")) == ["55p", "55p"]
+  tab.click(turn_back_button(1))
+  ride_home_early(tab)
+  expect tab.texts(css(".turn dd")) == ["4p", "55p"] and best_under_maps(tab) == "55p, perfect"
+}
+
+test "at home, the last line's button undoes just the ride home, which Ctrl+Z doesn't" {
+  set_time_limit(120s)
+  tab = open_map_8()
+  ride_to_sageford(tab)
+  ride_home_early(tab)
+  tab.press("ctrl+z")
+  expect tab.texts(css(".turn dd")) == ["46p", "55p"]
+  tab.click(turn_back_button(7))
+  expect heading(tab) == "Day 8: leaving Sageford" and onions(tab) == "AS"
+  expect takings(tab) == "46p" and planned(tab) == []
+  spend_night(tab, "S at Great Wobble for 9p", "a")
+  tab.click("Ride home")
+  expect tab.texts(css(".turn dd")) == ["55p", "55p"]
+}
+
+test "the later sales go in front of the plan, and the pencil stays on" {
+  tab = open_map_8()
+  for night, word in ["recitals", "saltier", "alters"] { spend_night(tab, long_plan[night], word) }
+  tab.click("Plan")
+  pencil(tab, ["R at Sizzlewick for 7p"])
+  expect nights_with_button(tab) == ["0", "1", "2"]
+  tab.click(turn_back_button(1))
+  expect onions(tab) == "RECITALS" and takings(tab) == "4p" and is_pencil_on(tab)
+  later: List<Text> = [
+    "2, Stockpot, C 9p, AEILRST, 13p",
+    "3, Peel Green, I 8p, AELRST, 21p",
+    "4, Sizzlewick, R 7p, AELST, 28p",
+  ]
+  expect planned(tab) == later
+  tab.click(turn_back_button(0))
+  expect heading(tab) == "Day 1: leaving Home" and onions(tab) == "PARTICLES"
+  expect planned(tab) == ["1, Gravy Hill, P 4p, ACEILRST, 4p"] + later
+  expect nights_with_button(tab) == []
+}
+
+test "no line has the button during a half-made night" {
+  tab = open_map_8()
+  spend_night(tab, "P at Gravy Hill for 4p", "recitals")
+  spend_night(tab, "C at Stockpot for 9p", "saltier")
+  tab.click("Sell I at Peel Green for 8p")
+  type_letters(tab, "al")
+  expect nights_with_button(tab) == []
+  tab.click("Undo the sale")
+  expect nights_with_button(tab) == ["0", "1"]
+}
+
+test "the best round's lines have no button" {
+  tab = open_map_8()
+  spend_night(tab, "S at Great Wobble for 9p", "particle")
+  ride_home_early(tab)
+  tab.click("Show the best round")
+  expect diary(tab, 1).size == 9 and nights_with_button(tab) == []
+  tab.click("Show my round")
+  expect nights_with_button(tab) == ["0", "1"]
+}
+
+test "the button's icon is explained when the pointer rests on it" {
+  tab = open_map_8()
+  spend_night(tab, "P at Gravy Hill for 4p", "recitals")
+  tab.hover(turn_back_button(0))
+  test_tabs.wait(1s)
+  expect tab.texts(test_tabs.role(:tooltip)) == ["Turn back to here"]
 }
