@@ -1,9 +1,12 @@
+import json
 import test_tabs { BrowserTab, css }
 import ../playing {
-  diary, expect_back_at_sizzlewick, heading, is_pencil_on, long_plan, nights_with_button, onions,
-  open_map_8, pencil, planned, ride_home_with_47p, ride_to_sageford, spend_night, turn_back_button,
-  type_letters,
+  diary, expect_back_at_sizzlewick, expect_whole_diary, heading, is_pencil_on, long_plan,
+  nights_with_button, onions, open_map_8, pencil, planned, ride_home_with_47p, ride_to_sageford,
+  spend_night, turn_back_button, type_letters,
 }
+import ../rules/almanac
+import ../rules/progress { Progress }
 
 with test_tabs
 
@@ -130,4 +133,25 @@ test "the button's icon is explained when the pointer rests on it" {
   tab.hover(turn_back_button(0))
   test_tabs.wait(1s)
   expect tab.texts(test_tabs.role(:tooltip)) == ["Turn back to here"]
+}
+
+// Opens a map whose best round has been ridden home.
+fn visit_finished(tab: BrowserTab, map: almanac.MapNumber) {
+  played: List<Progress> = [Progress { map, stops: almanac.puzzle(map).best.stops, is_home: true }]
+  tab.store(:local, "onion-rounds", json.encode(played))
+  tab.visit("/?map={map}")
+}
+
+test "every word, figure and button in the diary is shown whole, on a phone too" {
+  set_time_limit(5m)
+  tab = open_map_8()
+
+  // The first 18 maps have all the starting words. 465 is about the narrowest with full-size type.
+  for map in 1..=18 {
+    visit_finished(tab, map)
+    for width in [320, 375, 465, 870] {
+      tab.resize(width, 700)
+      expect_whole_diary(tab)
+    }
+  }
 }
