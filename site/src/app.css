@@ -60,7 +60,8 @@ main {
   .turn { padding-inline: 10px; border: 1px solid var(--rule); border-radius: 0 0 14px 14px; background: var(--cream) }
   .turn :global(.ghost) { gap: 4px; padding-inline: 2px; font-size: 0.85rem }
   .turn :global(button) { scroll-margin-top: calc(24vw + 8rem) }
-  .remark { scroll-margin-top: 24vw }
+  .remark, .journal :global(button) { scroll-margin-top: 24vw }
+  .turn :global(h2) { scroll-margin-top: calc(24vw + 1rem) }
 }
 
 /* While pencilling, the map and the plan's last stop stay in sight in place of the onions. */
@@ -71,7 +72,7 @@ main {
   .pencilling .atlas { position: sticky; z-index: 2; top: 0; order: -1; margin: 0 }
   .pencilling .atlas > :global(.map) { max-height: 52svh }
   .pencilling .turn { border-radius: 14px }
-  .pencilling :global(:is(.turn, button, .remark)) { scroll-margin-top: calc(min(90vw, 52svh) + 4.5rem) }
+  .pencilling :global(:is(.turn, .turn h2, button, .remark)) { scroll-margin-top: calc(min(90vw, 52svh) + 4.5rem) }
 }
 
 @media (max-width: 860px) and (orientation: landscape) {
@@ -80,5 +81,5 @@ main {
   .pencilling .play > :global(.handlebars) { position: relative; top: 0 }
   .pencilling .atlas { position: sticky; top: 4px; margin: 0 }
   .pencilling .turn { border: 0 }
-  .pencilling :global(:is(.turn, button, .remark)) { scroll-margin-top: 0 }
+  .pencilling :global(:is(.turn, .turn h2, button, .remark)) { scroll-margin-top: 0 }
 }

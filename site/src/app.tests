@@ -1,5 +1,8 @@
 import test_tabs { BoundingBox, BrowserTab, css }
-import ./playing { long_plan, onions, open_map_8, planned, remark, type_letters }
+import ./playing {
+  expect_back_at_sizzlewick, expect_day_in_sight, heading, long_plan, onions, open_map_8, planned,
+  remark, ride_home_with_47p, turn_back_button, type_letters,
+}
 import ./rules/words
 
 with test_tabs
@@ -102,6 +105,29 @@ test "on a phone, the whole map and the plan's last stop stay in sight while pen
   test_tabs.wait(1s)
   tab.tap("Follow the plan")
   expect is_in_window(tab.bounding_box("Write it in the diary"), width, height)
+}
+
+test "the new day comes into sight after turning back, with the pencil on or off" {
+  set_time_limit(5m)
+  (width, height) = each((320, 480), (390, 800), (667, 340), (800, 330), (1000, 400))
+  tab = open_phone(width, height)
+  ride_home_with_47p(tab)
+  for night in [8, 6, 5, 0] {
+    test_tabs.wait(1s)
+    if night == 5 { tab.click("Plan") }
+    tab.tap(turn_back_button(night))
+    expect heading(tab).starts_with("Day {night + 1}:")
+    expect_day_in_sight(tab, height)
+  }
+}
+
+test "a double click turns back once, whatever the first half puts under the pointer" {
+  set_time_limit(3m)
+  (width, height) = each((320, 568), (1280, 1000))
+  tab = open_phone(width, height)
+  ride_home_with_47p(tab)
+  tab.double_click(turn_back_button(4))
+  expect_back_at_sizzlewick(tab)
 }
 
 test "the help opens at its beginning, though it's longer than a phone's window" {

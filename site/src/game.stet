@@ -210,6 +210,10 @@ pub fn can_turn_back_to(night: Int) -> Bool { @play.can_turn_back_to(night) }
 pub fn turn_back_to(night: Int) {
   if not can_turn_back_to(night) { return }
   make_move(play => play.turn_back_to(night))
+
+  // The button has gone, and on a phone the diary is a long way below the day.
+  Window.focus("day")
+  Window.scroll_into_view("day")
 }
 
 pub action ride_home() {

@@ -1,7 +1,8 @@
 import test_tabs { BrowserTab, css }
 import ./playing {
-  diary, heading, is_pencil_on, long_plan, onions, open_map_8, open_with_plan, pencil, planned,
-  remark, ride_to_sageford, spend_night, type_letters,
+  diary, expect_back_at_sizzlewick, expect_day_in_sight, expect_whole_diary, heading, is_pencil_on,
+  long_plan, onions, open_map_8, open_with_plan, pencil, planned, remark, ride_home_with_47p,
+  ride_to_sageford, spend_night, turn_back_button, type_letters,
 }
 
 with test_tabs
@@ -111,14 +112,19 @@ test "a held Ctrl+Z rubs out just one stop" {
   expect planned(tab).size == 2
 }
 
-// Goes round the page with Tab until a button has the focus, and presses it.
-fn press_by_keys(tab: BrowserTab, label: Str) {
+// Goes round the page with Tab until a button has the focus.
+fn reach(tab: BrowserTab, label: Str) {
   for _ in 0..60 {
-    if tab.is_focused(label) { return tab.press("enter") }
+    if tab.is_focused(label) { return }
     tab.press("tab")
   }
 
   panic("Tab never reaches {label}")
+}
+
+fn press_by_keys(tab: BrowserTab, label: Str) {
+  reach(tab, label)
+  tab.press("enter")
 }
 
 test "the keyboard alone can pencil, swap and rub out" {
@@ -134,4 +140,26 @@ test "the keyboard alone can pencil, swap and rub out" {
   expect planned(tab) == ["1, Gravy Hill, P 4p, ACEILRST, 4p"]
   press_by_keys(tab, "Rub it out")
   expect planned(tab) == [] and is_pencil_on(tab)
+}
+
+test "a key that's held on a night's button turns back once, and shows the new day" {
+  set_time_limit(3m)
+  key = each("enter", "space")
+  tab = open_map_8()
+  tab.resize(320, 568)
+  ride_home_with_47p(tab)
+  expect_whole_diary(tab)
+  reach(tab, turn_back_button(4))
+  tab.key_down(key)
+  for _ in 0..20 {
+    test_tabs.wait(100ms)
+    tab.key_repeat(key)
+  }
+
+  tab.key_up(key)
+  expect_back_at_sizzlewick(tab)
+  expect_day_in_sight(tab, 568)
+  expect tab.is_focused(css(".turn h2"))
+  tab.press("tab")
+  expect tab.is_focused("Plan")
 }

@@ -121,3 +121,10 @@ pub fn expect_whole_diary(tab: BrowserTab) {
     expect at == 0 or not box.overlaps(buttons[at - 1])
   }
 }
+
+// The day's heading is inside the window, and neither the onions nor the map is laid over it.
+pub fn expect_day_in_sight(tab: BrowserTab, window_height: Int) {
+  box = tab.bounding_box(css(".turn h2"))
+  expect box.y >= 0.0 and box.y + box.height <= F64(window_height)
+  for cover in tab.bounding_boxes(css(".handlebars, .atlas")) { expect not box.overlaps(cover) }
+}

@@ -1,4 +1,5 @@
 header { display: flex; align-items: center; justify-content: space-between; gap: 8px }
+h2 { outline: none }
 header button { flex: none }
 header button[aria-pressed="true"] { background: var(--graphite); color: var(--cream) }
 

@@ -10,7 +10,7 @@ pub view Day() {
   live here = game.county.places[game.position.place].name
 
   <header>
-    <h2>
+    <h2 id="day" tabindex="-1">
       if game.is_stranded {
         "Stranded at {@here}"
       } else {
