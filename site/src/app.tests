@@ -1,7 +1,7 @@
 import test_tabs { BoundingBox, BrowserTab, css }
 import ./playing {
-  expect_back_at_sizzlewick, expect_day_in_sight, heading, long_plan, onions, open_map_8, planned,
-  remark, ride_home_with_47p, turn_back_button, type_letters,
+  expect_back_at_sizzlewick, expect_day_in_sight, expect_whole_diary, heading, long_plan, onions,
+  open_map_8, planned, remark, ride_home_with_47p, turn_back_button, type_letters,
 }
 import ./rules/words
 
@@ -118,6 +118,19 @@ test "the new day comes into sight after turning back, with the pencil on or off
     tab.tap(turn_back_button(night))
     expect heading(tab).starts_with("Day {night + 1}:")
     expect_day_in_sight(tab, height)
+  }
+}
+
+test "a finger at the very edge of a night's button gets that night, and not the next" {
+  set_time_limit(3m)
+  tab = open_phone(320, 568)
+  ride_home_with_47p(tab)
+  expect_whole_diary(tab)
+  for (night, y) in [(6, 1.0), (4, 35.0)] {
+    test_tabs.wait(1s)
+    tab.finger_down(turn_back_button(night), 12.0, y)
+    tab.finger_up()
+    expect heading(tab).starts_with("Day {night + 1}:")
   }
 }
 

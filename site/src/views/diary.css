@@ -19,3 +19,9 @@ button { width: 24px; min-width: 0; height: 24px; min-height: 0; margin-block: -
   .diary :global(table thead tr > th) { font-size: min(0.8rem, 3.8cqw) }
   .diary :global(table td.word) { letter-spacing: 0.02em }
 }
+
+/* A finger needs taller lines, since a press on the wrong one can't be undone. */
+@media (pointer: coarse) {
+  .diary :global(table td) { height: 37px }
+  button { height: 36px }
+}
