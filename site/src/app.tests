@@ -17,6 +17,7 @@ test "the help is right about its words, and keeps typing from the game" {
   tab.click("Sell P at Gravy Hill for 4p")
   tab.click("How to play")
   expect tab.has_text(css("dialog"), "Try it in pencil.")
+  expect tab.has_text(css("dialog"), "“Turn back to here”")
   type_letters(tab, "s")
   tab.click("On your bike")
   expect onions(tab) == "ARTICLES"

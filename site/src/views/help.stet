@@ -30,6 +30,11 @@ pub view Help(on.close) {
         "know which letters make words. “Follow the plan” tries its first stop, and any sales that "
         "you turn back go into pencil again."
       </p>
+      <p>
+        <b>"Try another ending. "</b>
+        "The arrow on a line of the diary, “Turn back to here”, takes you to the morning after that "
+        "night, even from home, and puts your later sales in pencil."
+      </p>
       <p><b>"At home, "</b>"see how near you came to the best possible takings."</p>
       <shortcuts.Sheet commands={keys.commands} class="wide-only"/>
       <button class="primary" on.click={on.close()}>"On your bike"</button>
