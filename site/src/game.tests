@@ -1,7 +1,9 @@
 // Plays the page at random beside a plain model, which shares just the maps and the word book.
 import random { Rng }
 import test_tabs { BrowserTab, css, open_tab }
-import ./playing { diary, onions, planned, sale_label, type_letters, way_home }
+import ./playing {
+  diary, nights_with_button, onions, planned, sale_label, turn_back_button, type_letters, way_home,
+}
 import ./rules/county { County }
 import ./rules/words
 
@@ -132,6 +134,11 @@ fn Model.go_back_to(edit self, night: Int) {
   @is_home = false
 }
 
+// Every line of the diary has the button, but for the last one by day.
+fn Model.lines_with_button(self) -> Int {
+  if @is_home { @route.size } else { @route.size - 1 }
+}
+
 fn play_night(tab: BrowserTab, edit model: Model, edit rng: Rng) {
   (sale, left) = rng.choice(model.choices()) else return
   word = left[rng.below(left.size)]
@@ -181,7 +188,11 @@ fn play_pencil(tab: BrowserTab, edit model: Model, edit rng: Rng) {
 }
 
 fn play_move(tab: BrowserTab, edit model: Model, edit rng: Rng) {
-  if model.is_home {
+  if model.lines_with_button() > 0 and rng.below(if model.is_home { 2 } else { 12 }) == 0 {
+    night = rng.below(model.lines_with_button())
+    tab.click(turn_back_button(night))
+    model.go_back_to(night)
+  } else if model.is_home {
     tab.click("Ride it again")
     model.go_back_to(0)
   } else if model.roads().has(0) and rng.below(5) == 0 {
@@ -202,6 +213,7 @@ fn expect_shown(tab: BrowserTab, model: Model) {
   expect diary(tab, 2) == model.route.map(place => model.county.places[place].name)
   expect diary(tab, 3) == model.spelled.map(word => word.upper_ascii())
   expect diary(tab, 5) == model.takings.map(pence => "{pence}p")
+  expect nights_with_button(tab) == List.filled_by(model.lines_with_button(), night => "{night}")
   expect planned(tab) == model.plan_lines() and way_home(tab) == model.way_home()
   figures: List<Text> = ["{model.takings[model.nights()]}p", "{model.best}p"]
   expect tab.texts(css(".turn dd")) == if model.is_home { figures } else { [] }

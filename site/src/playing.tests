@@ -103,11 +103,10 @@ pub fn expect_back_at_sizzlewick(tab: BrowserTab) {
   expect heading(tab) == "Day 5: leaving Sizzlewick" and onions(tab) == "STALE"
   expect diary(tab, 3) == ["PARTICLES", "RECITALS", "SALTIER", "ALTERS", "STALE"]
   expect diary(tab, 5) == ["0p", "4p", "13p", "21p", "28p"]
-  expect planned(tab)
-    == [
-      "5, Spoke Poges, E 9p, ALST, 37p", "6, Broth Abbas, L 4p, AST, 41p",
-      "7, Sageford, S 2p, AT, 43p", "8, Great Wobble, T 4p, A, 47p",
-    ]
+  expect planned(tab) == [
+    "5, Spoke Poges, E 9p, ALST, 37p", "6, Broth Abbas, L 4p, AST, 41p",
+    "7, Sageford, S 2p, AT, 43p", "8, Great Wobble, T 4p, A, 47p",
+  ]
 }
 
 // A finished round's diary has nothing cut off or to scroll to, and no button laps over the next.
