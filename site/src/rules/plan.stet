@@ -208,13 +208,10 @@ pub proof fn a_night_uses_up_the_first_stop(plan: Plan, round: Round, night: Sto
   }
 }
 
-// This covers a day turned back, and a round that's started again.
+// This covers turning back a day or to any night, and a round that's started again.
 pub proof fn undone_sales_go_in_front(plan: Plan, round: Round) {
   require identical(round.county, plan.round.county) and not round.is_home
   require round.stops.is_prefix_of(plan.round.stops)
-  require every night in round.stops.size..plan.round.stops.size {
-    not plan.round.stops[night].word.is_empty()
-  }
 
   spec undone = plan.round.stops[round.stops.size..].map(stop => stop.sale)
   claim plan.after_move(round).sales() == undone + plan.sales()
@@ -242,9 +239,7 @@ proof fn route_goes_on(plan: Plan, night: Int) {
   claim from.can_offer(plan.round.county, sale)
   claim words.without(from.letters, sale.offer.letter) == some(to.letters)
   claim to.place == sale.village and to.sold_to == from.sold_to + [sale.village]
-  claim if night >= plan.round.stops.size or not plan.round.stops[night].word.is_empty() {
-    from.letters.size > 1
-  }
+  claim from.letters.size > 1
 }
 
 // A plan that sets out from earlier on a route, with the same sales, gets to the same positions.

@@ -149,6 +149,10 @@ pub fn Play.turn_back(edit self) {
 
 // By day, the seller is already where the last night was. The best round's nights aren't theirs.
 pub fn Play.can_turn_back_to(self, night: Int) -> Bool {
+  spec has_button =
+    0 <= night < @round.stops.size or (night == @round.stops.size and @round.is_home)
+  claim result == (has_button and @evening is none and not @is_showing_best)
+
   last = if @round.is_home { @round.stops.size } else { @round.stops.size - 1 }
   @evening is none and not @is_showing_best and 0 <= night <= last
 }

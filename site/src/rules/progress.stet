@@ -79,6 +79,13 @@ pub fn record(edit played: List<Progress>, puzzle: Puzzle, before: Round, round:
     score_on(played, puzzle.number) == earlier
   }
 
+  // However far the player turns back, no map's best takings are lost or lowered.
+  claim every map: MapNumber {
+    if score_on(old played, map) is some(was) {
+      score_on(played, map) is some(now) and now.takings >= was.takings
+    }
+  }
+
   if has_moved_on(played, puzzle, before) { return }
   map = puzzle.number
   var score = score_on(played, map)

@@ -55,7 +55,19 @@ pub fn record_move(edit routes: List<Route>, map: MapNumber, before: Round, roun
     == plan_on(old routes, map, before).after_move(round).sales()
   claim has_same_others(routes, old routes, map)
 
+  // However far a round is turned back, no later sale is lost, whether ridden or pencilled.
+  spec is_turned_back =
+    identical(round.county, before.county) and round.stops.is_prefix_of(before.stops)
+  claim if is_turned_back and not round.is_home {
+    undone = before.stops[round.stops.size..].map(stop => stop.sale)
+    plan_on(routes, map, round).sales() == undone + plan_on(old routes, map, before).sales()
+  }
+
   plan = plan_on(routes, map, before).after_move(round)
+  proof if is_turned_back and not round.is_home {
+    undone_sales_go_in_front(plan_on(routes, map, before), round)
+  }
+
   keep(edit routes, map, plan)
 }
 

@@ -28,7 +28,10 @@ pub fn is_word(word: Str) -> Bool {
   // The planner only asks whether letters can spell something, so it never overlooks a word.
   claim if result { can_spell(letters_of(word)) }
 
-  spelled_by(letters_of(word)).has(word)
+  // Every night leaves an onion, as the pencil does, so any ridden sale can go back into pencil.
+  claim if result { not word.is_empty() }
+
+  not word.is_empty() and spelled_by(letters_of(word)).has(word)
 }
 
 // What's left when one onion with this letter is taken off, or none if there's no such onion.
