@@ -126,14 +126,15 @@ word may raise them. In site/src/rules:
 | The rule | In | Where the proof stops |
 |-|-|-|
 | Every stop is down a road from the last, and removes exactly one letter, which that village wants, at that village's price. The rest make a word that the book accepts. No village buys twice. Until a round is home, it accepts every stop that keeps these rules. | round | Which words the book accepts is only tested, and so is which sales the page offers. |
-| Riding home ends the round just when there's a road home and no word is waiting to be written, and changes nothing else. Turning back takes away just the last night and its money, and does nothing once the round is home. | round, play | Asking before an early ride home is only tested. |
+| Riding home ends the round just when there's a road home and no word is waiting to be written, and changes nothing else. Turning back a day takes away just the last night and its money, and does nothing once the round is home. | round, play | Asking before an early ride home is only tested. |
+| Turning back to a night leaves exactly the round up to that night, open again. It can be done for just the nights that "Turning back to a night" gives a button, and otherwise changes nothing. Once the move is recorded, the saved plan is every later sale and then all that it had, and no map's best takings are lower. | round, play, routes, progress | That each line's button asks for its own night, that the move is recorded, that the pencil stays as it was and that "Maps" shows the saved score are only tested. The two rows on saving say how a save can be lost. |
 | The onions hung at night are the last word less exactly the letter sold, however they're picked, moved or hinted at, and none of those drops or changes the sale. The night can be written down just when they spell a word, and is recorded with that sale and that word. | hanging, play | Where a picked or dragged onion lands, and what a hint says, are only tested. |
 | No round brings home more than the best possible takings, and the best round is itself one that the game accepts, on the same map and with the same book. If a complete round of everyday words takes as much, the best round is complete too, and an everyday word can be spelled on each of its nights. | planner | That there is such a round on every map is only tested, and so are the everyday word being the one shown, the best takings under "Maps" and the wording of "Ask the way". |
 | The round being played is always on the same map as the best round that it's compared with, so the player never beats it. "Show the best round" can't be on before they're home. | play | That the page draws those two rounds' figures, and opens the map that was asked for, is only tested. |
 | A saved round is only changed by a move that was made from that same round, so a tab that's behind can't write over it. Any other move is recorded, and resumes with the same stops, still home or still out. The record reads back from JSON unchanged. Whatever was saved, the round that's resumed keeps the rules. | progress | That the page records each move with the round that it was made from, resumes when it opens a map, and follows other tabs, is only tested. A sale whose word hasn't been written down isn't saved. |
 | Recording a round leaves every other map's round and score alone. A score is replaced just when a recorded round brings home more. | progress | A saved score is trusted, and isn't played through again. If two tabs save within a few milliseconds, the browser can lose one save, and if it's killed it can lose a minute's. |
 | Every pencilled stop is down a road from the last, or from the seller, in a village that isn't sold to or pencilled. It takes a letter that's left, at that village's price, and leaves the rest in alphabetical order, with at least one. Until the round is home, every such stop can be added, whatever the word book says. Given a word for each night's letters, the game accepts the stops in turn, for the plan's running takings. | plan | That the page draws this plan, for the round being played, and offers just those stops, is only tested. |
-| A tag adds, rubs out or swaps a stop as "Planning in pencil" says. A night at the plan's first village takes that stop off and keeps the rest up to the first that isn't allowed. A night elsewhere, or riding home, leaves no plan. Undone sales all go in front of the whole plan. | plan | The last of these supposes that no night's word is empty. That the book has no empty word is only tested, and so is which key or button does what. |
+| A tag adds, rubs out or swaps a stop as "Planning in pencil" says. A night at the plan's first village takes that stop off and keeps the rest up to the first that isn't allowed. A night elsewhere, or riding home, leaves no plan. Undone sales all go in front of the whole plan. | plan | Which key or button does what is only tested. |
 | The number of roads to Home is that of the shortest way through free villages. There's a warning just when there's no such way, or too few onions for it. | homeward | Its wording, and that it's asked about the plan's end, are only tested. |
 | A saved plan is only changed by a stroke that was made on that same plan, or by being carried through a move. It comes back with the same stops, and leaves other maps' plans alone. Whatever was saved, the plan starts from the round that it's asked for, and keeps the rules. | routes | That the page records each stroke and move, and none from a tab whose round is behind, is only tested. A move saves its round and then its plan, so a browser that's killed between the two can lose the undone sales. |
 | The check behind "Stranded" finds no sale only when the game would accept none. | position | Showing it is only tested. |
@@ -161,7 +162,8 @@ read, and a build stops if one can't.
 - The book accepts every word in its two lists, and refuses a few that aren't there. It still accepts
   every word in published_words.txt, which has all of them.
 - On eight maps, the onions, the diary, the plan and the final figures follow a plain model through
-  random moves, pencilling, reloads and changes of map. On two, they do so in two tabs that share them.
+  random moves, pencilling, turning back to any night, reloads and changes of map. On two, they do so in
+  two tabs that share them.
 - Pencilling leaves the saved rounds' text, and another tab's half-made night, as they were. It goes on
   as usual after a refusal, and when the seller is stranded. The keyboard can do all of it.
 - On three maps, each price tag hangs under its village's name, clear of the other tags, and a screen
@@ -171,7 +173,8 @@ read, and a build stops if one can't.
 - One press undoes one thing, by the shortcut or a button, however long it's held.
 - Play goes on while the storage is full, and a dialog doesn't disturb a half-made word.
 - Refusals and hints are in sight on small windows, and so are the map and the plan's last stop while
-  pencilling. "Maps" shows its words and scores whole, down to 320 pixels wide, in one set of fonts.
+  pencilling, and the new day after turning back to a night. "Maps" and the diary show their words and
+  figures whole, down to 320 pixels wide, in one set of fonts.
 - Everything else that the page shows or does: the ridden and dashed routes, hints, the keyboard, dragging and
   touch.
 
