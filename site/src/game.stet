@@ -211,6 +211,9 @@ pub fn turn_back_to(night: Int) {
   if not can_turn_back_to(night) { return }
   make_move(play => play.turn_back_to(night))
 
+  // This tab may have missed another's ride home, and only now have caught up.
+  if @round.is_home { return }
+
   // The button has gone, and on a phone the diary is a long way below the day.
   Window.focus("day")
   Window.scroll_into_view("day")
