@@ -127,21 +127,34 @@ word may raise them. In site/src/rules:
 |-|-|-|
 | Every stop is down a road from the last, and removes exactly one letter, which that village wants, at that village's price. The rest make a word that the book accepts. No village buys twice. Until a round is home, it accepts every stop that keeps these rules. | round | Which words the book accepts is only tested, and so is which sales the page offers. |
 | Riding home ends the round just when there's a road home and no word is waiting to be written, and changes nothing else. Turning back a day takes away just the last night and its money, and does nothing once the round is home. | round, play | Asking before an early ride home is only tested. |
-| Turning back to a night leaves exactly the round up to that night, open again. It can be done for just the nights that "Turning back to a night" gives a button, and otherwise changes nothing. Once the move is recorded, the saved plan is every later sale and then all that it had, and no map's best takings are lower. | round, play, routes, progress | That each line's button asks for its own night, that the move is recorded, that the pencil stays as it was and that "Maps" shows the saved score are only tested. The two rows on saving say how a save can be lost. |
-| The onions hung at night are the last word less exactly the letter sold, however they're picked, moved or hinted at, and none of those drops or changes the sale. The night can be written down just when they spell a word, and is recorded with that sale and that word. | hanging, play | Where a picked or dragged onion lands, and what a hint says, are only tested. |
-| No round brings home more than the best possible takings, and the best round is itself one that the game accepts, on the same map and with the same book. If a complete round of everyday words takes as much, the best round is complete too, and an everyday word can be spelled on each of its nights. | planner | That there is such a round on every map is only tested, and so are the everyday word being the one shown, the best takings under "Maps" and the wording of "Ask the way". |
-| The round being played is always on the same map as the best round that it's compared with, so the player never beats it. "Show the best round" can't be on before they're home. | play | That the page draws those two rounds' figures, and opens the map that was asked for, is only tested. |
-| A saved round is only changed by a move that was made from that same round, so a tab that's behind can't write over it. Any other move is recorded, and resumes with the same stops, still home or still out. The record reads back from JSON unchanged. Whatever was saved, the round that's resumed keeps the rules. | progress | That the page records each move with the round that it was made from, resumes when it opens a map, and follows other tabs, is only tested. A sale whose word hasn't been written down isn't saved. |
-| Recording a round leaves every other map's round and score alone. A score is replaced just when a recorded round brings home more. | progress | A saved score is trusted, and isn't played through again. If two tabs save within a few milliseconds, the browser can lose one save, and if it's killed it can lose a minute's. |
-| Every pencilled stop is down a road from the last, or from the seller, in a village that isn't sold to or pencilled. It takes a letter that's left, at that village's price, and leaves the rest in alphabetical order, with at least one. Until the round is home, every such stop can be added, whatever the word book says. Given a word for each night's letters, the game accepts the stops in turn, for the plan's running takings. | plan | That the page draws this plan, for the round being played, and offers just those stops, is only tested. |
-| A tag adds, rubs out or swaps a stop as "Planning in pencil" says. A night at the plan's first village takes that stop off and keeps the rest up to the first that isn't allowed. A night elsewhere, or riding home, leaves no plan. Undone sales all go in front of the whole plan. | plan | Which key or button does what is only tested. |
-| The number of roads to Home is that of the shortest way through free villages. There's a warning just when there's no such way, or too few onions for it. | homeward | Its wording, and that it's asked about the plan's end, are only tested. |
-| A saved plan is only changed by a stroke that was made on that same plan, or by being carried through a move. It comes back with the same stops, and leaves other maps' plans alone. Whatever was saved, the plan starts from the round that it's asked for, and keeps the rules. | routes | That the page records each stroke and move, and none from a tab whose round is behind, is only tested. A move saves its round and then its plan, so a browser that's killed between the two can lose the undone sales. |
-| The check behind "Stranded" finds no sale only when the game would accept none. | position | Showing it is only tested. |
+| By day you can turn back to any earlier night, and at home to any night, unless the best round is showing. That leaves exactly your round up to that night, open again. Once it's saved, the plan has every later sale and then all that it had before, and your best takings are no lower on any map. | round, play, routes, progress | That the pencil stays as it was, and that "Maps" shows the saved score, are only tested. |
+| The onions hung at night are the last word less exactly the letter sold. Picking them, moving them or taking a hint never drops or changes the sale. The night can be written down just when they spell a word, and goes in the diary with that sale and that word. | hanging, play | Where a picked or dragged onion lands, and what a hint says, are only tested. |
+| No round brings home more than the best possible takings, with the same map and word book. The best round is itself one that the game accepts. If a complete round of everyday words takes as much, the best round is complete too, and an everyday word can be spelled on each of its nights. | planner | That every map has such a round is only tested. So are the everyday word being the one shown, the best takings under "Maps" and what "Ask the way" says. |
+| Your round is always compared with the best round on the same map, so you never beat it. "Show the best round" can't be on before you're home. | play | That the page opens the map that you asked for is only tested. |
+| A move is saved just when it was made from the saved round, or the map has none. So a tab that has missed another's move can't write over it. A saved round comes back with the same stops, still home or still out. Whatever was saved, the round that comes back keeps the rules. | progress | That a map opens at its saved round, and that tabs follow each other, are only tested. A sale isn't saved until its word is written down. |
+| Saving a round leaves every other map's round and score alone. Your score on a map is replaced just when a saved round brings home more. | progress | A saved score is trusted, and isn't played through again. |
+| Every pencilled stop is down a road from the last, or from the seller, in a village that isn't sold to or pencilled. It takes a letter that's left, at that village's price, and leaves at least one. The rest are listed in alphabetical order. Until the round is home, every such stop can be added, whatever the word book says. If each night's letters make a word, the plan can be ridden for the takings that it shows. | plan | That the page offers just those stops is only tested. |
+| A tag adds, rubs out or swaps a stop as "Planning in pencil" says. A night at the plan's first village takes that stop off and keeps the rest up to the first that isn't allowed. A night elsewhere, or riding home, leaves no plan. Undone sales all go in front of the whole plan. | plan | |
+| The number of roads to Home is that of the shortest way through free villages. There's a warning just when there's no such way, or too few onions for it. | homeward | That it's measured from the plan's last stop is only tested. |
+| A saved plan changes only when you pencil on that same plan, or the round moves. It comes back with the same stops, and leaves other maps' plans alone. Whatever was saved, the plan that comes back starts where the seller is, and keeps the rules. | routes | That a tab can't pencil when it has missed another's move is only tested. |
+| The check behind "Stranded" finds no sale only when the game would accept none. | position | |
+
+For all of these, it's only tested that each key and button does the right thing, that the page shows
+the right figures and words, and that it saves every move and every change to the plan.
+
+The rules on saving suppose that the browser keeps what it's given, and that every tab has the same word
+book. Nights, scores and plans can still be lost in these ways:
+
+- If two tabs save within a few milliseconds, one save can be lost, even on different maps.
+- A browser that's killed can lose a minute's saves.
+- While the storage is full or blocked, the page warns you, and a reload loses what it couldn't save.
+- A move saves its round and then its plan. If only the round is saved, turning back loses the undone sales.
+- A tab with an older word book can write over the nights from a new word onward.
+- If any of the saved rounds can't be read, every map starts afresh.
 
 The page holds its game in one `Play`, so no handler can make an illegal round or night. The compiler
 checks that no handler writes to the browser's storage except through `saving.save` and
-`saving.save_plan`, and that a stroke of the pencil never records a round. That those two do nothing
+`saving.save_plan`, and that pencilling never saves a round. That those two do nothing
 else is only tested. The compiler also checks that reading a map never looks a word up, and that no view
 can read the old best that was saved with a score. The proofs assume that every line of maps.txt can be
 read, and a build stops if one can't.
