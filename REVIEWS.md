@@ -20,7 +20,8 @@ All of it was on the built page, in Chromium.
 
 ### For the owner to decide
 
-README.md names all of these but the second, so they aren't counted as bugs. The worst comes first.
+These aren't counted as bugs: README.md already named all but the second, where the page gives a warning.
+The worst comes first.
 
 1. **The book lacks some everyday words, and that holds down some maps' best takings.**
    - On map 94, sell N at Leek St Mary, which leaves SOCIETAL. It's refused: "Without that N, the rest
