@@ -46,6 +46,15 @@ pub const long_plan: List<Str> = [
   "E at Sageford for 7p", "S at Great Wobble for 9p",
 ]
 
+const long_plan_words: List<Str> = [
+  "recitals", "saltier", "alters", "stale", "sale", "sea", "as", "a",
+]
+
+// Rides some of that round's nights, counting from 1. All eight take 55p.
+pub fn ride_nights(tab: BrowserTab, first: Int, last: Int) {
+  for at in first - 1..last { spend_night(tab, long_plan[at], long_plan_words[at]) }
+}
+
 // Opens map 8 and pencils these, leaving the pencil on.
 pub fn open_with_plan(sales: [Str]) -> BrowserTab {
   tab = open_map_8()

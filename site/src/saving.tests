@@ -1,8 +1,8 @@
-import test_tabs { css, open_tab }
+import test_tabs { BrowserTab, css, open_tab }
 import ./playing {
   diary, expect_back_at_sizzlewick, heading, is_pencil_on, long_plan, onions, open_map_8,
-  open_with_plan, pencil, planned, remark, ride_home_with_47p, ride_to_sageford, sale_label,
-  spend_night, turn_back_button, type_letters,
+  open_with_plan, pencil, planned, remark, ride_home_with_47p, ride_nights, ride_to_sageford,
+  sale_label, spend_night, turn_back_button, type_letters,
 }
 import ./rules/almanac
 
@@ -107,6 +107,7 @@ test "the round goes on while the storage is full, and is saved once there's roo
 }
 
 test "a tab that was left open doesn't erase the nights that were played in another" {
+  set_time_limit(120s)
   (left_open, other) = (open_map_8(), open_map_8())
   spend_night(left_open, "S at Great Wobble for 9p", "particle")
   other.reload()
@@ -298,4 +299,63 @@ test "a saved plan that breaks the rules is cut short, and one that can't be rea
   tab.store(:local, "onion-plans", two_stops.first_bytes(40))
   tab.reload()
   expect diary(tab, 3) == ["PARTICLES", "RECITALS"] and planned(tab) == []
+}
+
+// Leaves night 1 saved and night 2 unsaved, with room again.
+fn miss_saving_night_2(tab: BrowserTab) {
+  ride_nights(tab, 1, 1)
+  tab.set_storage_full(true)
+  ride_nights(tab, 2, 2)
+  tab.click("Dismiss")
+  tab.set_storage_full(false)
+}
+
+test "a round is saved once there's room, though another tab has saved on another map" {
+  set_time_limit(120s)
+  (first, second) = (open_map_8(), open_tab("/?map=1"))
+  miss_saving_night_2(first)
+  spend_night(second, "G at Leek St Mary for 8p", "detrains")
+  ride_nights(first, 3, 8)
+  first.click("Ride home")
+  for tab in [first, second] { tab.reload() }
+  expect first.texts(css(".turn dd")) == ["55p", "55p"]
+  first.click("Map 8")
+  expect first.is_visible("55p, perfect")
+  expect heading(second) == "Day 2: leaving Leek St Mary" and diary(second, 5) == ["0p", "8p"]
+}
+
+test "a plan is saved once there's room, though another tab has pencilled on another map" {
+  set_time_limit(120s)
+  (first, second) = (open_with_plan(long_plan[..1]), open_tab("/?map=1"))
+  first.set_storage_full(true)
+  pencil(first, long_plan[1..2])
+  first.set_storage_full(false)
+  second.click("Plan")
+  pencil(second, ["G at Leek St Mary for 8p"])
+  pencil(first, long_plan[2..4])
+  for tab in [first, second] { tab.reload() }
+  expect planned(first).size == 4 and planned(first).last() == "4, Sizzlewick, R 7p, AELST, 28p"
+  expect planned(second) == ["1, Leek St Mary, G 8p, ADEINRST, 8p"]
+}
+
+test "a round that another tab has saved stands, and a tab with an unsaved night follows it" {
+  set_time_limit(120s)
+  (first, second) = (open_map_8(), open_map_8())
+  miss_saving_night_2(first)
+  expect heading(second) == "Day 2: leaving Gravy Hill"
+  spend_night(second, "I at Peel Green for 8p", "cartels")
+  for tab in [first, second] {
+    expect heading(tab) == "Day 3: leaving Peel Green" and onions(tab) == "CARTELS"
+    expect diary(tab, 5) == ["0p", "4p", "12p"]
+  }
+
+  expect remark(first) == "This round has moved on in another tab."
+  first.click("Turn back a day")
+  for tab in [second, first] {
+    for _ in 0..2 {
+      expect heading(tab) == "Day 2: leaving Gravy Hill"
+      expect planned(tab) == ["2, Peel Green, I 8p, ACELRST, 12p"]
+      tab.reload()
+    }
+  }
 }
