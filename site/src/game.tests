@@ -1,10 +1,14 @@
 // Plays the page at random beside a plain model, which shares just the maps and the word book.
+import json
 import random { Rng }
 import test_tabs { BrowserTab, css, open_tab }
 import ./playing {
-  diary, nights_with_button, onions, planned, sale_label, turn_back_button, type_letters, way_home,
+  diary, nights_with_button, onions, pencil, planned, sale_label, turn_back_button, type_letters,
+  way_home,
 }
 import ./rules/county { County }
+import ./rules/progress { Progress }
+import ./rules/routes { Route }
 import ./rules/words
 
 data Model {
@@ -255,4 +259,66 @@ test "tabs on one map share one round and one plan, whichever of them makes each
     play_move(tabs[rng.below(2)], edit model, edit rng)
     for tab in tabs { expect_shown(tab, model) }
   }
+}
+
+// Pencils one gold tag, or rubs out the last stop.
+fn play_stroke(tab: BrowserTab, edit model: Model, edit rng: Rng) {
+  tab.click("Plan")
+  gold = model.tags().filter(tag => model.allows(model.plan, tag))
+  if rng.below(4) > 0 and rng.choice(gold) is some(tag) {
+    pencil(tab, [sale_label(model.county, tag)])
+    model.choose(tag)
+  } else {
+    tab.press("ctrl+z")
+    _ = model.plan.pop()
+  }
+
+  tab.click("Plan")
+}
+
+// A map's sales, words and plan, and whether the round is home.
+data Game { sold: List<Sale>, spelled: List<Text>, plan: List<Sale>, is_home: Bool }
+
+fn Model.game(self) -> Game {
+  Game { sold: @sold, spelled: @spelled[1..], plan: @plan, is_home: @is_home }
+}
+
+// Reads the browser's text itself, since a tab shows what it couldn't save too.
+fn saved_game(tab: BrowserTab, map: MapNumber) -> Game {
+  played = json.decode<List<Progress>>(tab.stored(:local, "onion-rounds") else "[]")
+  routes = json.decode<List<Route>>(tab.stored(:local, "onion-plans") else "[]")
+  ridden = played.first_where(other => other.map == map) else Progress { map }
+  route = routes.first_where(other => other.map == map)?.sales else []
+  Game {
+    sold: ridden.stops.map(stop => stop.sale),
+    spelled: ridden.stops.map(stop => stop.word),
+    plan: route[min(ridden.stops.size, route.size)..],
+    is_home: ridden.is_home,
+  }
+}
+
+test "as the storage fills and empties, a tab with room saves all it shows, and harms no other map"
+    with test_tabs {
+  set_time_limit(5m)
+  first: MapNumber = each(8, 100)
+  maps: List<MapNumber> = [first, almanac.next_map(first)]
+  var rng = random.new(first), models = maps.map(map => Model(map))
+  tabs = maps.map(map => open_tab("/?map={map}"))
+  for _ in 0..30 {
+    at = rng.below(2)
+    (tab, is_full) = (tabs[at], rng.below(5) < 2)
+    (before, other) = (models[at].game(), saved_game(tab, maps[1 - at]))
+    tab.set_storage_full(is_full)
+    if models[at].is_home or rng.below(3) > 0 {
+      play_move(tab, edit models[at], edit rng)
+    } else {
+      play_stroke(tab, edit models[at], edit rng)
+    }
+
+    expect saved_game(tab, maps[1 - at]) == other
+    if models[at].game() == before { continue }
+    if not is_full { expect saved_game(tab, maps[at]) == models[at].game() }
+  }
+
+  for at, tab in tabs { expect_shown(tab, models[at]) }
 }
