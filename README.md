@@ -69,6 +69,16 @@ later sales go to the front of the plan, without their words. The pencil stays o
 - A press brings the new day into sight, and moves the keyboard's focus to its heading. One press turns
   back once, however long it's held. It's saved, and other tabs follow it, like any other move.
 
+## When a save fails
+
+While the storage is full or blocked, play goes on, and the tab keeps what it couldn't save.
+
+- Once there's room, its next move or stroke saves all of that, on every map, and keeps what other tabs
+  have saved on other maps. So a stroke also saves the earlier moves that its plan goes on from.
+- If another tab has meanwhile moved on the same map, its round and plan stand, and the first tab
+  follows. If it has only pencilled, its plan stands. The first tab then keeps its unsaved nights, and
+  saves them at its next move or stroke on that map. The higher best takings are kept either way.
+
 ## Rules and limits
 
 These must always hold:
@@ -80,7 +90,9 @@ These must always hold:
 - A word once accepted stays accepted, so saved rounds and takings are still there after the book grows.
 - The plan always starts where the seller is, and can be ridden for exactly the takings that it shows,
   if each night's letters make a word. Until a night is written down, it starts from that morning.
-- Pencilling never changes a round or the best takings, in any tab.
+- Pencilling never changes a round or the best takings, in any tab. It may save a move that was made
+  earlier and couldn't be saved then, which other tabs follow like any other.
+- Saving in one tab never loses what another has saved on a different map.
 - The pencil gives away nothing about the word book or the best round.
 - Turning back to a night leaves exactly the round up to that night, and loses none of the later sales
   from the plan.
@@ -97,7 +109,7 @@ And these are its limits:
   What's rubbed out of a plan is gone.
 - If any of the saved text can't be read, every map starts afresh without a word, and the text is put
   aside as "onion-rounds.unread". The page never writes such text. Plans have a text of their own,
-  "onion-plans", so that pencilling never writes to the rounds. If that can't be read, only plans are lost.
+  "onion-plans". If that can't be read, only plans are lost.
 - A tab has the word book that it was loaded with. One that's left open while the book grows sees a
   round only as far as its first new word, and a move made there goes on from that night.
 
@@ -137,6 +149,7 @@ word may raise them. In site/src/rules:
 | A tag adds, rubs out or swaps a stop as "Planning in pencil" says. A night at the plan's first village takes that stop off and keeps the rest up to the first that isn't allowed. A night elsewhere, or riding home, leaves no plan. Undone sales all go in front of the whole plan. | plan | |
 | The number of roads to Home is that of the shortest way through free villages. There's a warning just when there's no such way, or too few onions for it. | homeward | That it's measured from the plan's last stop is only tested. |
 | A saved plan changes only when you pencil on that same plan, or the round moves. It comes back with the same stops, and leaves other maps' plans alone. Whatever was saved, the plan that comes back starts where the seller is, and keeps the rules. | routes | That a tab can't pencil when it has missed another's move is only tested. |
+| What a tab couldn't save is part of its next save, whatever other tabs have saved on other maps. A round or a plan that another tab has saved since is what this tab shows, and a save on a different map doesn't write over it, or lower its score. Another tab's stroke never changes this tab's round. | ledger | That the page reads the storage again before each save, and writes what's due, is only tested. So is keeping unsaved changes when the storage is cleared. |
 | The check behind "Stranded" finds no sale only when the game would accept none. | position | |
 
 For all of these, it's only tested that each key and button does the right thing, that the page shows
@@ -154,7 +167,7 @@ book. Nights, scores and plans can still be lost in these ways:
 
 The page holds its game in one `Play`, so no handler can make an illegal round or night. The compiler
 checks that no handler writes to the browser's storage except through `saving.save` and
-`saving.save_plan`, and that pencilling never saves a round. That those two do nothing
+`saving.save_plan`, and that pencilling never records a move. That those two do nothing
 else is only tested. The compiler also checks that reading a map never looks a word up, and that no view
 can read the old best that was saved with a score. The proofs assume that every line of maps.txt can be
 read, and a build stops if one can't.
@@ -177,14 +190,17 @@ read, and a build stops if one can't.
 - On eight maps, the onions, the diary, the plan and the final figures follow a plain model through
   random moves, pencilling, turning back to any night, reloads and changes of map. On two, they do so in
   two tabs that share them.
-- Pencilling leaves the saved rounds' text, and another tab's half-made night, as they were. It goes on
-  as usual after a refusal, and when the seller is stranded. The keyboard can do all of it.
+- Pencilling leaves another tab's half-made night as it was, and the saved rounds' text too, unless a move
+  is waiting to be saved. It goes on as usual after a refusal, and when the seller is stranded. The
+  keyboard can do all of it.
 - On three maps, each price tag hangs under its village's name, clear of the other tags, and a screen
   reader is told the right prices and roads.
 - Rounds and scores that earlier versions saved come back, and are still saved in the same form. Two
   tabs on different maps keep both.
 - One press undoes one thing, by the shortcut or a button, however long it's held.
-- Play goes on while the storage is full, and a dialog doesn't disturb a half-made word.
+- Two tabs on different maps follow the plain model while the storage fills and empties at random. Each
+  move or stroke that has room saves what its tab shows, and leaves the other map alone.
+- A dialog doesn't disturb a half-made word.
 - Refusals and hints are in sight on small windows, and so are the map and the plan's last stop while
   pencilling, and the new day after turning back to a night. "Maps" and the diary show their words and
   figures whole, down to 320 pixels wide, in one set of fonts.

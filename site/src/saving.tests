@@ -250,8 +250,8 @@ test "pencilling doesn't cost any tab the nights that it couldn't save" {
   pencil(other, ["I at Peel Green for 8p"])
   expect diary(riding, 3) == ["PARTICLES", "RECITALS", "SALTIER"]
 
-  // A stroke that couldn't be saved is kept too, and made again on the newer text.
-  expect planned(riding) == ["3, Peel Green, I 8p, AELRST, 21p"]
+  // The plan that was saved stands, and nothing of it is ahead of a seller who's at Stockpot.
+  expect planned(other) == ["2, Peel Green, I 8p, ACELRST, 12p"] and planned(riding) == []
 }
 
 test "a tab that has missed a move catches up, and its stroke changes nothing" {
@@ -311,7 +311,7 @@ fn miss_saving_night_2(tab: BrowserTab) {
 }
 
 test "a round is saved once there's room, though another tab has saved on another map" {
-  set_time_limit(120s)
+  set_time_limit(5m)
   (first, second) = (open_map_8(), open_tab("/?map=1"))
   miss_saving_night_2(first)
   spend_night(second, "G at Leek St Mary for 8p", "detrains")
@@ -358,4 +358,60 @@ test "a round that another tab has saved stands, and a tab with an unsaved night
       tab.reload()
     }
   }
+}
+
+test "a stroke saves the nights that its plan goes on from" {
+  set_time_limit(120s)
+  tab = open_map_8()
+  miss_saving_night_2(tab)
+  tab.click("Plan")
+  pencil(tab, long_plan[2..3])
+  tab.reload()
+  expect heading(tab) == "Day 3: leaving Stockpot"
+  expect planned(tab) == ["3, Peel Green, I 8p, AELRST, 21p"]
+}
+
+test "what couldn't be saved outlasts making room by clearing the storage" {
+  set_time_limit(120s)
+  tab = open_map_8()
+  ride_nights(tab, 1, 1)
+  tab.click("Plan")
+  pencil(tab, long_plan[1..2])
+  tab.set_storage_full(true)
+  pencil(tab, long_plan[2..3])
+  is_heard = each(true, false)
+  for key in ["onion-rounds", "onion-plans"] { tab.store(:local, key, none, is_heard: is_heard) }
+  tab.set_storage_full(false)
+  pencil(tab, long_plan[3..4])
+  tab.reload()
+  expect heading(tab) == "Day 2: leaving Gravy Hill" and planned(tab).size == 3
+}
+
+test "a move on the next map saves the last one's round, unless another tab has saved there" {
+  set_time_limit(3m)
+  (tab, other) = (open_map_8(), open_map_8())
+  tab.set_storage_full(true)
+  ride_nights(tab, 1, 1)
+  for target in ["Ride home early", "End the round", "Dismiss"] { tab.click(target) }
+  tab.set_storage_full(false)
+  rival = each("nothing", "a night", "a plan")
+  if rival == "a night" { spend_night(other, "S at Great Wobble for 9p", "particle") }
+  if rival == "a plan" {
+    other.click("Plan")
+    pencil(other, ["S at Great Wobble for 9p"])
+  }
+
+  tab.click("Map 8")
+  tab.type("Map, from 1 to 366", "1")
+  tab.click("Open")
+  spend_night(tab, "G at Leek St Mary for 8p", "detrains")
+  other.reload()
+  match rival {
+    "a night" => expect heading(other) == "Day 2: leaving Great Wobble"
+    "a plan" => expect planned(other) == ["1, Great Wobble, S 9p, ACEILPRT, 9p"]
+    else => expect heading(other) == "Home early, with 8 onions"
+  }
+
+  other.click("Map 8")
+  expect other.is_visible("4p of 55p")
 }

@@ -18,7 +18,7 @@ pub data Progress {
 
 pub Progress is Json
 
-fn progress_on(played: [Progress], map: MapNumber) -> Progress? {
+pub fn progress_on(played: [Progress], map: MapNumber) -> Progress? {
   played.first_where(progress => progress.map == map)
 }
 

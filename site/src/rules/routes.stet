@@ -9,7 +9,7 @@ import ./round { Round }
 pub data Route { map: MapNumber, sales: List<Sale> }
 pub Route is Json
 
-fn route_on(routes: [Route], map: MapNumber) -> List<Sale> {
+pub fn route_on(routes: [Route], map: MapNumber) -> List<Sale> {
   routes.first_where(route => route.map == map)?.sales else []
 }
 
