@@ -13,6 +13,10 @@ pub fn prompt(tab: BrowserTab) -> Text { tab.texts(css(".prompt")).join("") }
 
 pub fn remark(tab: BrowserTab) -> Text { tab.texts(css(".remark")).join("") }
 
+pub fn is_warned(tab: BrowserTab) -> Bool {
+  tab.has_text(css("body"), "Your changes couldn't be saved on this device.")
+}
+
 pub fn type_letters(tab: BrowserTab, letters: Str) {
   for letter in letters.chars { tab.press("{letter}") }
 }

@@ -1,6 +1,6 @@
 import test_tabs { BrowserTab, css, open_tab }
 import ./playing {
-  diary, expect_back_at_sizzlewick, heading, is_pencil_on, long_plan, onions, open_map_8,
+  diary, expect_back_at_sizzlewick, heading, is_pencil_on, is_warned, long_plan, onions, open_map_8,
   open_with_plan, pencil, planned, remark, ride_home_with_47p, ride_nights, ride_to_sageford,
   sale_label, spend_night, turn_back_button, type_letters,
 }
@@ -414,4 +414,31 @@ test "a move on the next map saves the last one's round, unless another tab has 
 
   other.click("Map 8")
   expect other.is_visible("4p of 55p")
+}
+
+fn dismiss_warning(tab: BrowserTab) {
+  expect is_warned(tab)
+  tab.click("Dismiss")
+  expect not is_warned(tab)
+}
+
+test "a dismissed warning comes back after each move or stroke that isn't saved" {
+  set_time_limit(120s)
+  tab = open_map_8()
+  tab.set_storage_full(true)
+  for night in 1..=2 {
+    ride_nights(tab, night, night)
+    dismiss_warning(tab)
+  }
+
+  tab.click("Plan")
+  pencil(tab, long_plan[2..3])
+  dismiss_warning(tab)
+  tab.set_storage_full(false)
+  tab.click("Follow the plan")
+  type_letters(tab, "alters")
+  tab.press("enter")
+  expect not is_warned(tab)
+  tab.reload()
+  expect heading(tab) == "Day 4: leaving Peel Green" and diary(tab, 5).last() == "21p"
 }
