@@ -3,8 +3,8 @@ import json
 import random { Rng }
 import test_tabs { BrowserTab, css, open_tab }
 import ./playing {
-  diary, nights_with_button, onions, pencil, planned, sale_label, turn_back_button, type_letters,
-  way_home,
+  diary, is_warned, nights_with_button, onions, pencil, planned, sale_label, turn_back_button,
+  type_letters, way_home,
 }
 import ./rules/county { County }
 import ./rules/progress { Progress }
@@ -297,7 +297,7 @@ fn saved_game(tab: BrowserTab, map: MapNumber) -> Game {
   }
 }
 
-test "as the storage fills and empties, a tab with room saves all it shows, and harms no other map"
+test "as the storage fills and empties, each step is saved or warned of, and harms no other map"
     with test_tabs {
   set_time_limit(5m)
   first: MapNumber = each(8, 100)
@@ -317,7 +317,12 @@ test "as the storage fills and empties, a tab with room saves all it shows, and 
 
     expect saved_game(tab, maps[1 - at]) == other
     if models[at].game() == before { continue }
-    if not is_full { expect saved_game(tab, maps[at]) == models[at].game() }
+    if is_warned(tab) {
+      expect is_full
+      if rng.below(4) > 0 { tab.click("Dismiss") }
+    } else {
+      expect saved_game(tab, maps[at]) == models[at].game()
+    }
   }
 
   for at, tab in tabs { expect_shown(tab, models[at]) }

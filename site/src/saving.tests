@@ -260,6 +260,7 @@ test "a tab that has missed a move catches up, and its stroke changes nothing" {
   tab.store(:local, "onion-rounds", still_out, is_heard: false)
   pencil(tab, ["S at Great Wobble for 9p"])
   expect heading(tab) == "Day 3: leaving Stockpot"
+  expect remark(tab) == "This round has moved on in another tab."
   expect tab.stored(:local, "onion-rounds") == still_out
   expect tab.stored(:local, "onion-plans") is none
 }
@@ -275,6 +276,7 @@ test "a tab that has missed a stroke can't write over it, by pencilling or by ri
     tab.click("Plan")
     pencil(tab, long_plan[..1])
     expect planned(tab) == ["1, Gravy Hill, P 4p, ACEILRST, 4p", "2, Stockpot, C 9p, AEILRST, 13p"]
+    expect remark(tab) == "This plan has changed in another tab, so that stroke wasn’t kept."
   } else {
     spend_night(tab, long_plan[0], "recitals")
     expect planned(tab) == ["2, Stockpot, C 9p, AEILRST, 13p"]
