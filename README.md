@@ -54,7 +54,7 @@ By day, "Plan" switches the pencil on or off. It's off whenever a map opens, and
   so does riding home. Turning back, "Start again" and "Ride it again" put the undone sales at its
   front. "Ask the way" and hints ignore it.
 - **Saving.** Each map's plan is saved, and tabs on that map share it. A map with only a plan is "Not
-  home yet" under "Maps". A tab that has missed another's save catches up, and its stroke is dropped.
+  home yet" under "Maps". A tab that has missed another's save catches up, drops its stroke and says so.
 
 ## Turning back to a night
 
@@ -73,6 +73,8 @@ later sales go to the front of the plan, without their words. The pencil stays o
 
 While the storage is full or blocked, play goes on, and the tab keeps what it couldn't save.
 
+- A warning shows after every move or stroke that isn't saved, even if the last one was dismissed. It
+  stays until it's dismissed, or a save succeeds.
 - Once there's room, its next move or stroke saves all of that, on every map, and keeps what other tabs
   have saved on other maps. So a stroke also saves the earlier moves that its plan goes on from.
 - If another tab has meanwhile moved on the same map, its round and plan stand, and the first tab
@@ -92,6 +94,8 @@ These must always hold:
   if each night's letters make a word. Until a night is written down, it starts from that morning.
 - Pencilling never changes a round or the best takings, in any tab. It may save a move that was made
   earlier and couldn't be saved then, which other tabs follow like any other.
+- Whatever happened to earlier saves, each move or stroke is saved, or the player is told that it wasn't.
+  The limits below, for a killed browser and for two saves in the same instant, are the exceptions.
 - Saving in one tab never loses what another has saved on a different map.
 - The pencil gives away nothing about the word book or the best round.
 - Turning back to a night leaves exactly the round up to that night, and loses none of the later sales
@@ -199,7 +203,8 @@ read, and a build stops if one can't.
   tabs on different maps keep both.
 - One press undoes one thing, by the shortcut or a button, however long it's held.
 - Two tabs on different maps follow the plain model while the storage fills and empties at random. Each
-  move or stroke that has room saves what its tab shows, and leaves the other map alone.
+  move or stroke saves what its tab shows, or else there's no room and it warns. It leaves the other map
+  alone.
 - A dialog doesn't disturb a half-made word.
 - Refusals and hints are in sight on small windows, and so are the map and the plan's last stop while
   pencilling, and the new day after turning back to a night. "Maps" and the diary show their words and
@@ -215,9 +220,10 @@ read, and a build stops if one can't.
 | game.stet, saving.stet, keys.stet | The page's state, and what the player can do to it |
 | views/ | The map, the seller, the day, the night, the plan, the diary and the dialogs |
 
-It uses Stet's look, icons, dialogs and shortcuts, tooltips for the diary's buttons, extra/sortable for the
-onions and extra/data_table for the diary, the plan and the list of maps. It leaves out these parts:
+It uses Stet's look, icons, dialogs and shortcuts, tooltips for the diary's buttons, a toast for the warning
+about saving, extra/sortable for the onions and extra/data_table for the diary, the plan and the list of
+maps. It leaves out these parts:
 
 - extra/zoomable, because a loop is planned on the whole map at once. On a phone, the signpost has
   large buttons for the same sales.
-- Toasts, because a hint or a refusal should stay beside the onions until the next move.
+- Toasts for hints and refusals, which should stay beside the onions until the next move.

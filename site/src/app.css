@@ -32,6 +32,9 @@ main {
 .turn :global(.ghost) { padding-inline: 6px }
 .remark { color: var(--copper); font-weight: 700; scroll-margin-bottom: 10px }
 
+/* The only toast is the warning about saving, which has a button of its own to dismiss it. */
+.page :global(.toast-dismiss) { display: none }
+
 /* The plan and the diary are written on ruled paper. */
 .journal :global(section div) { border: 0; border-radius: 0; background: none }
 

@@ -1,6 +1,7 @@
 import icons { Icon }
 import site
 import widgets/dialog
+import widgets/toasts
 import widgets/tooltips
 import ./game
 import ./keys
@@ -49,6 +50,7 @@ view Page() {
       </div>
     </main>
     <dialog.ConfirmDialog/>
+    <toasts.ToastList dismiss_label="Close"/>
     <tooltips.Tooltips/>
   </div>
 }

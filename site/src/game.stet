@@ -140,6 +140,13 @@ fn change_plan(stroke: fn(edit Plan)) {
   if changed == before { return }
   @remark = ""
   saving.save_plan(@puzzle, before, changed)
+
+  // If this tab had missed another's save, the stroke wasn't recorded.
+  if @plan != changed {
+    @remark = "This plan has changed in another tab, so that stroke wasn’t kept."
+  }
+
+  catch_up()
 }
 
 pub fn rub_out_last() { change_plan(plan => plan.rub_out_last()) }

@@ -1,5 +1,6 @@
 // Keeps the player's progress in the browser.
 import storage
+import widgets/toasts
 import ./rules/almanac { MapNumber, Puzzle }
 import ./rules/ledger { Ledger, Saves }
 import ./rules/plan { Plan }
@@ -16,8 +17,8 @@ const plans_key = "onion-plans"
 // which never saves, and is written through another.
 live rounds_reader = storage.slot(rounds_key, List<Progress>(), on.outside_change: take_in())
 live plans_reader = storage.slot(plans_key, List<Route>(), on.outside_change: take_in())
-live rounds_writer = storage.slot(rounds_key, List<Progress>())
-live plans_writer = storage.slot(plans_key, List<Route>())
+live rounds_writer = storage.slot(rounds_key, List<Progress>(), shows_notice: false)
+live plans_writer = storage.slot(plans_key, List<Route>(), shows_notice: false)
 
 var kept = Ledger(stored())
 
@@ -60,7 +61,7 @@ pub fn save_plan(puzzle: Puzzle, before: Plan, plan: Plan) {
 // Stores this map's change, and any earlier ones that couldn't be stored.
 fn keep(map: MapNumber, saves: Saves) {
   @kept.note(map, saves)
-  _ = write(@kept.to_store())
+  if write(@kept.to_store()) { warn.stop() } else { warn() }
   read_again()
 }
 
@@ -74,4 +75,12 @@ fn write(saves: Saves) -> Bool {
   if saves.planned == @plans_reader.value { return true }
   @plans_writer.set(saves.planned)
   not @plans_writer.has_failed
+}
+
+// A slot's own notice wouldn't come back once it was dismissed, however many more saves failed.
+action warn() {
+  restart if running
+
+  warning = "Your changes couldn't be saved on this device."
+  _ = await toasts.show_with_button(warning, "Dismiss", kind: :error, duration: 0s)
 }

@@ -444,3 +444,13 @@ test "a dismissed warning comes back after each move or stroke that isn't saved"
   tab.reload()
   expect heading(tab) == "Day 4: leaving Peel Green" and diary(tab, 5).last() == "21p"
 }
+
+test "there's one warning however many saves fail, and it goes when one succeeds" {
+  tab = open_with_plan([])
+  tab.set_storage_full(true)
+  pencil(tab, long_plan[..2])
+  expect is_warned(tab) and tab.count("Dismiss") == 1
+  tab.set_storage_full(false)
+  pencil(tab, long_plan[2..3])
+  expect not is_warned(tab)
+}
