@@ -4,6 +4,15 @@ expect is_word("onset") and is_word("a") and is_word("tisane")
 expect ["grim", "sash", "silo", "adios", "sarnie"].all(word => is_word(word))
 expect ["roan", "taro", "rapt", "trad", "toss", "shad", "lei"].all(word => is_word(word))
 expect ["tad", "tads", "git", "ting"].all(word => everyday_text.words().list().has(word))
+expect ["ageism", "cretin", "driest", "lacrosse", "nectars"].all(word => is_word(word))
+expect ["pallid", "petard", "pilaster", "sprang", "stringed"].all(word => is_word(word))
+
+expect ["ageist", "alt", "ass", "gamiest", "hamster", "matchers", "societal", "talcs"].all(
+  word => everyday_text.words().list().has(word)
+)
+
+// With this, map 168's best takings would need HAGRIDES.
+expect not is_word("dishrag")
 expect not is_word("") and not is_word("t") and not is_word("tsone")
 expect spelled_by(letters_of("tea")) == ["ate", "eat", "tea", "eta"]
 expect can_spell(letters_of("nae")) and not can_spell_everyday_word(letters_of("nae"))

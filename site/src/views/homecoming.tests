@@ -45,6 +45,21 @@ test "a round by way of GIT brings home the best possible on map 172" {
   expect tab.texts(css(".turn dd")) == ["58p", "58p"]
 }
 
+test "a round by way of SOCIETAL and TALCS brings home the best possible on map 94" {
+  set_time_limit(120s)
+  tab = open_tab("/?map=94")
+  spend_night(tab, "N at Leek St Mary for 9p", "societal")
+  spend_night(tab, "O at Market Relish for 8p", "elastic")
+  spend_night(tab, "I at Sizzlewick for 2p", "castle")
+  spend_night(tab, "E at Tearby for 9p", "talcs")
+  spend_night(tab, "S at Peel Green for 9p", "talc")
+  spend_night(tab, "C at Bell Bottom for 9p", "alt")
+  spend_night(tab, "L at Puncture Fen for 5p", "at")
+  spend_night(tab, "T at Ramsons for 7p", "a")
+  tab.click("Ride home")
+  expect tab.texts(css(".turn dd")) == ["58p", "58p"]
+}
+
 test "riding home early asks first, and then ends the round" {
   tab = open_map_8()
   spend_night(tab, "S at Great Wobble for 9p", "particle")

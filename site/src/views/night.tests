@@ -109,3 +109,19 @@ test "nothing that leaves the player on the same night disturbs a half-made word
 
   expect tab.count(css(".waiting")) == word.size - 3
 }
+
+test "HAMSTER, LACROSSE and STRINGED can be written in the diary" {
+  (map, nights, takings): (Int, List<(Str, Str)>, Text) = each(
+    (
+      236,
+      [("N at Scallion Moor for 8p", "matchers"), ("C at Market Relish for 1p", "hamster")],
+      "9p",
+    ),
+    (12, [("E at Broth Abbas for 9p", "lacrosse")], "9p"),
+    (37, [("A at Bell Bottom for 1p", "stringed")], "1p"),
+  )
+  tab = test_tabs.open_tab("/?map={map}")
+  for (sale, word) in nights { spend_night(tab, sale, word) }
+  expect diary(tab, 3)[1..] == nights.map(night => night.1.upper_ascii())
+  expect diary(tab, 5).last() == takings
+}
