@@ -28,7 +28,7 @@ browser remembers your round and your best takings on each. "Maps" lists those t
 best, so a score stops being "perfect" if a new word raises that. Tabs that have the same map open play
 the same round: each follows the other's moves, and drops a sale whose word it hadn't written down.
 
-The word book has about 3,285 words, which can all be made from the 18 starting words. It was
+The word book has about 3,300 words, which can all be made from the 18 starting words. It was
 compiled by hand, without a dictionary, so it's sure to lack some real words. Every map's best
 takings can be had with just those in `everyday.txt`.
 

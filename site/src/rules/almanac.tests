@@ -91,7 +91,13 @@ fn fingerprint_of(county: County) -> Text {
 const published_maps: Str = embed "published_maps.txt"
 
 // The best takings that new words have raised since then, by map.
-const risen = Map.of([(41, 51), (167, 58), (172, 58), (237, 58), (315, 56)], pair => pair)
+const risen = Map.of(
+  [
+    (41, 51), (94, 58), (130, 49), (138, 58), (167, 58), (172, 58), (236, 53), (237, 58), (264, 52),
+    (273, 57), (300, 51), (315, 56),
+  ],
+  pair => pair,
+)
 
 // Links and saved scores name a map by its number alone.
 test "every number still names the map that was published" {

@@ -2,7 +2,7 @@ a i o
 ad ah am an as at do eh em en er go ha he hi ho id in is it la lo ma me mi no oh oi on or pa pi re
 so ta te ti to
 ace act add ado ads age ago ahs aid ail aim air ale all alp alt and ant ape apt arc are arm art ash
-asp ate cad cam can cap car cat cep cis col con cos cot dad dag dal dam dap den did die dig din dip
+asp ass ate cad cam can cap car cat cep cis col con cos cot dad dag dal dam dap den did die dig din dip
 dis doe dos ear eat eel ego ems end eon era ere erg ern err eta gad gal gam gap gar gas gat gel gem
 gen get gin git got had hag ham has hat hem hen her hid hie his hoe hog hot ice ide ids ill ins ion ire
 its lac lad lag lap lat lea led lee leg lei let lid lie lip lit lot mac mad mag man mar mat med meg meh
@@ -99,15 +99,15 @@ socle sodas solar soles sonar sonic sorer sores sorts space spade spare spate sp
 spend spice spied spiel spile spilt spine spire spirt spite splat split sprat spree sprig sprit
 stage stags staid stain stair stale stand stare stars start stash stead steal steam steed steel
 steep steer stein stela stele steno stere stern stile stilt sting stint stipe stoas stoic stole
-stone store strap strep stria strip tache tacos taels tails taint tales talon tamed tamer tames
+stone store strap strep stria strip tache tacos taels tails taint talcs tales talon tamed tamer tames
 tangs taped taper tapes tapir tared tares targe tarns tarps tarsi tarts tased taser teach teals
 teams tears tease techs teems teens telco tench tends tenor tense tepal terms terne terns terse
 tesla thane therm those throe tides tiers tiger tiler tiles tilts timer times tinea tined tines
 tinge tings tints tired tires tiros titan togas toile toils tonal toner tones tonic torch torcs
 toric torsi trace trade trail train trait trams trans traps trash tread treed trees trend tress
 triad trial trice tried tries trigs trims trine trios tripe trips tsars
-acorns across action actors adders adepts adored adores agents aiders aigret aimers airmen alders
-alerts aliens aligns alined alines allied alpine alters amends amines angers angled anoles anthem
+acorns across action actors adders adepts adored adores ageism ageist agents aiders aigret aimers airmen
+alders alerts aliens aligns alined alines allied alpine alters amends amines angers angled anoles anthem
 anther antics antler antres aorist aortic apices aplite arched archer arches ardent areole aretes
 argent argots arisen arises armies arming arrest artels artist ascend ascent ashier ashing ashler
 ashore asides asleep aspect aspire assert assort astern asters atoner atones atonic cadres cairns
@@ -117,10 +117,10 @@ caters cation ceases cedars censor cental centos centra cereal chants chards cha
 chaser chaste cheats chorea chores citers citral citron clades claret claros cleans clears cleats
 client clines clones closer closes closet coarse coater coatis coiner conies contra corals corers
 cornea cornet corses corset cosier cosine costal costar coster cradle craned cranes crapes crater
-crates craton creams crease creels creole cripes crista crones crosse dadoes daises dancer dances
+crates craton creams crease creels creole cretin cripes crista crones crosse dadoes daises dancer dances
 danger dangle daring darnel dasher daters dating dealer decals deigns deltas demean dement denial
 denser depart desalt desert design detain deters diaper digest dinars diners dinger dinges dingle
-diodes direst dirges dories dosers dossed dosser drains drapes dreads dreams dreamt drench droids
+diodes direst dirges dories dosers dossed dosser drains drapes dreads dreams dreamt drench driest droids
 earing earned earths easels easing eaters eating eclair edemas elands elapse elated elates elders
 eldest emends enacts encash endear enemas engird engirt engram enigma enlist entail enters epacts
 erased erases ergots ericas erotic escarp escort espial esprit gained gainer gaited gaiter galled
@@ -137,9 +137,9 @@ martin masher masted master maters matier mating matins meaner mender mensch mer
 meting metred metres miners minter mirage mister miters mitres nacres nadirs nailed nailer namers
 neared neater nectar neighs nested nester nicest nigher niters noetic nosier noters notice oaters
 oceans ochers ochres octane ogress oilcan orache oracle orates oreads orgeat orient ornate osiers
-others pacers pacier padres pagers pained paired palest paling palled palter pander parcel paring
+others pacers pacier padres pagers pained paired palest paling palled pallid palter pander parcel paring
 parsec parsed parted pasted pastel paster pastie paters pealed pearls pedals pedlar pelted pelter
-perils pester pestle petals peters petrel pietas pilled pineal pinged pinger pirate placer places
+perils pester pestle petals petard peters petrel pietas pilled pineal pinged pinger pirate placer places
 plaice plaits planed plated plater plates pleads please pleats pliers praise prangs prated prates
 precis preset prices prides priest prised racers racist radios radish ragmen raided rained raised
 raises ramies ranged ranges ranted rapids rapine rarest rasher rashes rasing rasped raster ratels
@@ -155,7 +155,7 @@ search seared seated seater secant sector sedate senate sender senior senora sep
 serial shader shared sharer shares shears shined shiner shoats shoers shores shorts shrine sighed
 sigher signal signed signer signet silane silent singed singer sinter slated slater slicer smiter
 snared snatch snider sniped sniper soared social socles solace sordid sorest sorter sortie spacer
-spared sparge spicer spider spined spiral spirea spired splice sprain spread spring sprite staged
+spared sparge spicer spider spined spiral spirea spired splice sprain sprang spread spring sprite staged
 stager stages staled staler stamen stance stanch staple starch stared starer stares stelae stench
 steric sterna stigma stolen stoner storer stores strain strait strand stream striae stride string
 stripe taches tagine tailer taints talons tamers taming tandem tapers tapirs targes taring tasers
@@ -173,13 +173,13 @@ dancers dangers darnels darting dashing dealers dealing dearest demeans dements 
 detains detrain diapers dingers dossier dragnet draping earings earless earnest earshot eastern
 easting eclairs elapsed elastic elastin elation enactor endears engirds engirts engrams enigmas
 entails erasing erotica estrade gainers gaiters gamiest gamines ganders gardens garment garnets
-garnish gathers gnashed gnasher grained granite granted grasped gratins hagride handers handier
+garnish gathers gnashed gnasher grained granite granted grasped gratins hagride hamster handers handier
 handler handles handsel hangers hardens heading hearing hectors heralds herding hernias hetmans
 hinders hoarser hostage imagers imarets inclose ingrate inlaces inmates instead isolate laciest
 lactone lactose ladling lancers lancets landers larches lassoer lasting latices latrine leaders
 leading leapers leaping leasers lectins linters locates maestri magnets manchet mangers mangier
 marches margins marines martens martins matcher matches matings meander meanest menders migrant
-migrate minaret minster mintage minters mirages misrate nailers nailset nastier nearest noticer
+migrate minaret minster mintage minters mirages misrate nailers nailset nastier nearest nectars noticer
 notices octanes oestrin oilcans oraches oracles orgeats orients paciest palling palters panders
 parcels parings parsing parties pastier pealing pearled pedaler pedlars pelters pestled petaled
 petrels piaster piastre picrate pillage pingers pirates placers plaiter plaster plastic platers
@@ -202,12 +202,12 @@ aconites actioner adhering amenders ancestor angriest articles astringe calipers
 canoeist careless centrals chandler chanters charters cisterna clarinet corniest creation creators
 derating desalter detrains dragnets elations emigrant enactors entrails escarole ganister gantries
 garments gradient grandest granites hagrides handlers headings hearings hoarsest hostages ingrates
-insolate lactones latrines magister manchets mangiest mastered matchers meanders merchant migrants
-migrates minarets mintages notaries noticers particle pedalers pedaling pedestal picrates pillaged
+insolate lacrosse lactones latrines magister manchets mangiest mastered matchers meanders merchant migrants
+migrates minarets mintages notaries noticers particle pedalers pedaling pedestal picrates pilaster pillaged
 plaiters pleaders pleading practise predates prelates raiments randiest rangiest ratlines rattling
 reaction reactors readings recitals redating relapsed replicas rescales retinals roadside scantier
-scenario sedating senorita shearing shortage smarting smearing snatcher solacers spearing spectral
-spiracle sprained stancher starcher starling starting steading steaming storages strained streamed
+scenario sedating senorita shearing shortage smarting smearing snatcher societal solacers spearing spectral
+spiracle sprained stancher starcher starling starting steading steaming storages strained streamed stringed
 tasering toenails tradings tranches treading treadles trenails
 actioners carthorse casserole chandlers clarinets coastline creations emigrants escaroles garnished
 gradients mastering merchants narcotise orchestra particles pedalling plastered reactions roadsides

@@ -1,7 +1,7 @@
 a i o
 ad ah am an as at do go ha he hi in is it ma me no oh on or pi so to
-ace act add ado ads age ago aid ail aim air ale all alp and ant ape apt arc are arm art ash asp ate
-cad cam can cap car cat con cot dad dam den did die dig din dip doe ear eat eel ego end eon era err
+ace act add ado ads age ago aid ail aim air ale all alp alt and ant ape apt arc are arm art ash asp ass
+ate cad cam can cap car cat con cot dad dam den did die dig din dip doe ear eat eel ego end eon era err
 gal gap gas gel gem get gin git got had hag ham has hat hem hen her hid his hoe hog hot ice ill ion its
 lad lag lap led lee leg let lid lie lip lit lot mac mad man mar mat men met nag nap net nil nip nit
 nor not oar oat odd ode oil one ore pad pal pan par pat pea peg pen per pet pie pig pin pit rag ram
@@ -71,12 +71,12 @@ sloes smart smear smite snail snare snarl sneer snide snipe snore snort soars so
 sonar sonic sorer sores sorts space spade spare spate spear speed spelt spend spice spied spiel
 spilt spine spire spite splat split sprat spree sprig stage stags staid stain stair stale stand
 stare stars start stash stead steal steam steed steel steep steer stein steno stern stile stilt
-sting stint stoic stole stone store strap strip tacos tails taint tales talon tamed tamer tames
+sting stint stoic stole stone store strap strip tacos tails taint talcs tales talon tamed tamer tames
 tangs taped taper tapes tapir tarns tarps tarts teach teals teams tears tease teems teens tends
 tenor tense terms terse those tides tiers tiger tiles tilts timer times tines tinge tints tired
 tires titan togas toils tonal toner tones tonic torch trace trade trail train trait trams traps
 trash tread trees trend tress triad trial trice tried tries trims trios tripe trips tsars
-acorns across action actors adders adored adores agents airmen alders alerts aliens aligns allied
+acorns across action actors adders adored adores ageist agents airmen alders alerts aliens aligns allied
 alpine alters amends angers angled anthem antics antler arched arches ardent arisen arises armies
 arming arrest artist ascend ascent ashore asides asleep aspect aspire assert astern asters atones
 cairns candle canoes canter cantos capers carers caress carols carpet carrot cartel carton cashed
@@ -117,8 +117,8 @@ candles canters carpets carrots cartels cartons central cereals certain charter 
 clarets clashed clients closers coarser coaster corneas cornets cradles crashed craters creases
 creator cronies dancers dangers darting dashing dealers dealing dearest demeans departs despair
 detains diapers dossier dragnet draping earnest earshot eastern eclairs elapsed elastic endears
-enigmas entails erasing gaiters ganders gardens garment garnets garnish gathers gnashed grained
-granite granted grasped handier handler handles hangers hardens heading hearing heralds herding
+enigmas entails erasing gaiters gamiest ganders gardens garment garnets garnish gathers gnashed grained
+granite granted grasped hamster handier handler handles hangers hardens heading hearing heralds herding
 hernias hinders hoarser hostage inmates instead isolate lancers lancets landers larches lasting
 latrine leaders leading leaping leasers locates magnets mangers marches margins marines martens
 matches matings meander meanest menders migrant migrate minaret mirages nastier nearest notices
@@ -134,10 +134,11 @@ tearing teasing tenders tirades toenail torches tracers trading trained traipse 
 trashes treadle treason triages triceps triples
 adhering ancestor angriest articles calipers canister canoeist careless chandler charters clarinet
 creation creators dragnets emigrant entrails gantries garments gradient grandest granites handlers
-headings hearings hostages ingrates latrines mastered meanders merchant migrants migrates minarets
-particle pedestal pillaged pleading practise predates reaction reactors readings recitals relapsed
-replicas rescales roadside scenario sedating shearing shortage smarting smearing snatcher spearing
-spectral sprained starling starting steaming storages strained streamed toenails treading treadles
+headings hearings hostages ingrates latrines mastered matchers meanders merchant migrants migrates
+minarets particle pedestal pillaged pleading practise predates reaction reactors readings recitals
+relapsed replicas rescales roadside scenario sedating shearing shortage smarting smearing snatcher
+societal spearing spectral sprained starling starting steaming storages strained streamed toenails
+treading treadles
 carthorse casserole chandlers clarinets coastline creations emigrants garnished gradients mastering
 merchants orchestra particles pedalling plastered reactions roadsides shortages smartened spreading
 startling streaming tradesmen

@@ -1,5 +1,5 @@
 eh em en er ho id la lo mi oi pa re ta te ti
-ahs alt cep cis col cos dag dal dap dis dos ems ere erg ern eta gad gam gar gat gen hie ide ids ins ire lac lat
+ahs cep cis col cos dag dal dap dis dos ems ere erg ern eta gad gam gar gat gen hie ide ids ins ire lac lat
 lea lei mag med meg meh nae nah nee nos nth oca ohs ole orc ort pec pee pic pis rad rec rem ret rho roc sec sic sim sis
 sol sot tam tat tho til tis tit tor
 acer acme adit aeon aero agin alee alit amir anil ante aper apse aril cant carl ceil ceps cere cert
@@ -28,35 +28,35 @@ salic saree sarge sarod scape scarp scrip seder senor serac serai seral sherd sh
 slier socle spile spirt sprit stela stele stere stipe stoas strep stria tache taels tared tares
 targe tarsi tased taser techs telco tench tepal terne terns tesla thane therm throe tiler tinea tined tings
 tiros toile torcs toric torsi trans treed trigs trine
-adepts aiders aigret aimers alined alines amines anoles anther antres aorist aortic apices aplite
+adepts ageism aiders aigret aimers alined alines amines anoles anther antres aorist aortic apices aplite
 archer areole aretes argent argots artels ashier ashing ashler assort atoner atonic cadres caners
 cantle cantor caplet carets caries carnet carnie carpel carter casein cation cental centos centra
 chorea citers citral citron clades claros clines coater coatis coiner conies contra corers corses
-costal costar coster crapes craton creels creole cripes crista crosse dadoes daises darnel dasher
-daters decals dement desalt dinars dinger dinges dingle direst dories dosers dossed dosser droids
+costal costar coster crapes craton creels creole cretin cripes crista crosse dadoes daises darnel dasher
+daters decals dement desalt dinars dinger dinges dingle direst dories dosers dossed dosser driest droids
 earing edemas elands emends encash enemas engird engirt engram epacts ergots ericas escarp espial
 esprit gainer gaited gaiter galled gamier gamine gamins gapers garths gasmen gasper gasser gators
 gilled gnarls gratin groats hander haring hector hetman hiders horsts hosers idents imager imaret incest
 inlace lacers laches lacier lading lasher lasing leaper lectin lessor lianes linage lineal linter
 lipase lisper lister liters manges martin masher masted maters matier matins mensch merest meting
 metred minter miters mitres nacres nailer namers nester nigher niters noetic noters oaters ochers
-ogress oilcan orache orates oreads orgeat osiers pacier paling palled palter parsec paster pastie
-paters pelter pietas pilled pineal pinger placer plater prangs prated prates precis ragmen ramies
+ogress oilcan orache orates oreads orgeat osiers pacier paling palled pallid palter parsec paster pastie
+paters pelter petard pietas pilled pineal pinger placer plater prangs prated prates precis ragmen ramies
 rapine rasing raster ratels raters ratlin reamed reclad recoat recoin recons rectal rectos redate
 redeal rehang relace relict relist repast resaid resail rescan reseam reseat reshot resods resole
 retags retape rhetor rochet rostra sagest sailer salter samite sarees sarges sarnie sarods sating satori
 scaler scarer scathe sclera scoria sealer seamed seamer seater secant senora seracs serais shader
 sharer shined shoats shoers sigher silane sinter slater smiter snider socles sparge spicer spined
-spirea spired stager staled stanch starer stelae steric sterna stoner storer striae taches tagine
+spirea spired sprang stager staled stanch starer stelae steric sterna stoner storer striae taches tagine
 tailer targes taring tasers teasel telcos telson tensor tepals thanes therms throes tilers tinger
 tisane tocsin toiles tonier tricep trines triose trocar troche
 aconite aigrets amender anthers arcsine areoles atoners atonies caliper candler cantles cantors
 caplets carnets carnies carpels carters cations centals chanter charnel choreas cineast cistron
 citrons clasher clasper coarsen coaters coiners contras crasher cratons creoles darnels dements
 detrain dingers earings earless easting elastin elation enactor engirds engirts engrams erotica
-estrade gainers gamiest gamines gnasher gratins hagride handers handsel hectors hetmans imagers
+estrade gainers gamines gnasher gratins hagride handers handsel hectors hetmans imagers
 imarets inclose ingrate inlaces laciest lactone lactose ladling lassoer latices leapers lectins
-linters maestri manchet mangier martins matcher minster mintage minters misrate nailers nailset
+linters maestri manchet mangier martins matcher minster mintage minters misrate nailers nailset nectars
 noticer oestrin oilcans oraches orgeats paciest palling palters parings pealing pearled pedaler
 pelters pestled petaled piaster piastre picrate pingers plaiter platers pleader pleaser pleater
 plicate pranged precast prelate presale psalter raciest ragtime raiment ranched rashest ratline
@@ -67,8 +67,8 @@ slating solacer spacier spading sparged spectra spelter splicer stagers stagier 
 staling standee stander stealer stearin sternal tagines tailers tangier tardies tarting tasered
 terming tranche trenail triaged trocars troches
 aconites actioner amenders astringe candlers centrals chanters cisterna corniest derating desalter
-detrains elations enactors escarole ganister hagrides hoarsest insolate lactones magister manchets
-mangiest matchers mintages notaries noticers pedalers pedaling picrates plaiters pleaders prelates
+detrains elations enactors escarole ganister hagrides hoarsest insolate lacrosse lactones magister manchets
+mangiest mintages notaries noticers pedalers pedaling picrates pilaster plaiters pleaders prelates
 raiments randiest rangiest ratlines rattling redating retinals scantier senorita solacers spiracle
-stancher starcher steading tasering tradings tranches trenails
+stancher starcher steading stringed tasering tradings tranches trenails
 actioners escaroles narcotise sectional
