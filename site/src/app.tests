@@ -1,7 +1,8 @@
 import test_tabs { BoundingBox, BrowserTab, css }
 import ./playing {
   expect_back_at_sizzlewick, expect_day_in_sight, expect_whole_diary, heading, long_plan, onions,
-  open_map_8, planned, remark, ride_home_with_47p, turn_back_button, type_letters,
+  open_map_8, pencil, planned, remark, ride_home_with_47p, ride_nights, turn_back_button,
+  type_letters,
 }
 import ./rules/words
 
@@ -106,6 +107,51 @@ test "on a phone, the whole map and the plan's last stop stay in sight while pen
   test_tabs.wait(1s)
   tab.tap("Follow the plan")
   expect is_in_window(tab.bounding_box("Write it in the diary"), width, height)
+}
+
+// No button is cut off by its sheet, has words that spill out of it, or laps over another.
+fn expect_whole_buttons(tab: BrowserTab) {
+  expect not tab.overflows_horizontally(css("html, .turn, .turn button, .plan, .plan button"))
+  for sheet in [".turn", ".plan"] {
+    if tab.count(css("{sheet} button")) == 0 { continue }
+    (edge, buttons) = (tab.bounding_box(css(sheet)), tab.bounding_boxes(css("{sheet} button")))
+    for at, box in buttons {
+      expect box.x >= edge.x and box.x + box.width <= edge.x + edge.width
+      expect not buttons[..at].any(other => other.overlaps(box))
+    }
+  }
+}
+
+// It's inside the window, and nothing that stays put as the page scrolls is laid over it.
+fn expect_in_sight(tab: BrowserTab, target: Str, width: Int, height: Int) {
+  covers = tab.bounding_boxes(css(".handlebars, .atlas, .toast"))
+  for box in tab.bounding_boxes(target) {
+    expect is_in_window(box, width, height) and not covers.any(cover => cover.overlaps(box))
+  }
+}
+
+test "in a small, wide window the pencil leaves the signpost whole, and the diary as it was" {
+  set_time_limit(3m)
+  (width, height) = each((320, 256), (390, 370), (427, 240))
+  tab = open_map_8()
+  tab.resize(width, height)
+  ride_nights(tab, 1, 1)
+  diary_line = tab.bounding_box(css(".diary td", text: "RECITALS"))
+  tab.click("Plan")
+  pencil(tab, ["C at Stockpot for 9p"])
+  expect tab.texts(css(".signpost button")) == ["C 2p", "I 8p", "P 6p", "A 5p", "L 1p", "T 7p"]
+  expect_whole_buttons(tab)
+  line = tab.bounding_box(css(".diary td", text: "RECITALS"))
+  expect line.width >= diary_line.width and line.height >= diary_line.height
+
+  last_tag = "Pencil T at Chive End for 7p"
+  for _ in 0..8 {
+    if not tab.is_focused(last_tag) { tab.press("tab") }
+  }
+
+  expect_in_sight(tab, last_tag, width, height)
+  tab.press("enter")
+  expect planned(tab).last() == "3, Chive End, T 7p, AEILRS, 20p"
 }
 
 test "the new day comes into sight after turning back, with the pencil on or off" {
