@@ -154,6 +154,50 @@ test "in a small, wide window the pencil leaves the signpost whole, and the diar
   expect planned(tab).last() == "3, Chive End, T 7p, AEILRS, 20p"
 }
 
+// Presses Tab until a button has the focus. Each button on the way has to be in sight.
+fn tab_to(tab: BrowserTab, key: Str, target: Str, width: Int, height: Int) {
+  for _ in 0..30 {
+    if tab.is_focused(target) { return }
+    tab.press(key)
+    focused = css("main button:focus")
+    if tab.count(focused) > 0 { expect_in_sight(tab, focused, width, height) }
+  }
+
+  expect tab.is_focused(target)
+}
+
+// The sizes are the least that's allowed, and those on each side of where the layout changes.
+test "in any window, pencilling leaves every button whole and the focus in sight" {
+  set_time_limit(5m)
+  (width, height, is_full) = each(
+    (320, 240, true),
+    (320, 320, false),
+    (320, 320, true),
+    (320, 480, true),
+    (480, 270, false),
+    (559, 240, false),
+    (560, 240, true),
+    (860, 240, false),
+    (861, 240, true),
+    (860, 860, false),
+  )
+  tab = open_map_8()
+  tab.resize(width, height)
+  tab.set_storage_full(is_full)
+  tab.press_in("Plan", "enter")
+  expect_in_sight(tab, "Plan", width, height)
+  for sale in long_plan[..5] {
+    tab_to(tab, "tab", "Pencil {sale}", width, height)
+    tab.press("enter")
+    expect_whole_buttons(tab)
+  }
+
+  tab_to(tab, "tab", "Swap to L at Chive End for 1p", width, height)
+  tab.press("enter")
+  expect_in_sight(tab, css(":focus"), width, height)
+  tab_to(tab, "shift+tab", "Plan", width, height)
+}
+
 test "the new day comes into sight after turning back, with the pencil on or off" {
   set_time_limit(5m)
   (width, height) = each((320, 480), (390, 800), (667, 340), (800, 330), (1000, 400))
