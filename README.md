@@ -43,6 +43,9 @@ By day, "Plan" switches the pencil on or off. It's off whenever a map opens, and
   It says how many roads Home is, by the shortest way through villages that are still free. It warns
   if there's no such way, or too few onions for it. It doesn't ask which letters those villages buy.
   While pencilling, the last stop is written under the map, and on a phone both stay in sight.
+- **In a small window,** down to 320×240, every tag and button is whole, and the keyboard's focus stays in
+  sight. To make room, the map scrolls away in a window that's wider than it's tall and under 560 pixels
+  wide, and in an upright one under 560 pixels high while the warning about saving shows.
 - **Changing it,** with the pencil on. A pencilled tag rubs out its stop and all after it. Another tag
   in that village swaps the letter, if it's left on that day, and later stops stay up to the first
   that's no longer allowed. The list has the same tags, for the keyboard. Ctrl+Z rubs out the last
@@ -209,6 +212,8 @@ read, and a build stops if one can't.
 - Refusals and hints are in sight on small windows, and so are the map and the plan's last stop while
   pencilling, and the new day after turning back to a night. "Maps" and the diary show their words and
   figures whole, down to 320 pixels wide, in one set of fonts.
+- In windows of thirteen sizes, from 320×240 up, pencilling by keyboard leaves the buttons whole, and the
+  one that has the focus in sight.
 - Everything else that the page shows or does: the ridden and dashed routes, hints, the keyboard, dragging and
   touch.
 

@@ -25,6 +25,7 @@ main {
 .journal { grid-area: diary; display: grid; grid-template-columns: minmax(0, 1fr); gap: 16px }
 .atlas { grid-area: atlas; position: sticky; top: 12px }
 .pencilling .atlas > :global(.map) { max-height: calc(100svh - 5.5rem) }
+.pencilling :global(button) { scroll-margin-block: 8px }
 
 .turn { display: grid; grid-template-columns: minmax(0, 1fr); gap: 6px; padding: 12px 16px 10px; outline: none; --gap: 6px }
 .turn :global(h2) { margin: 0; color: var(--navy); font-size: 1.3rem }
@@ -33,7 +34,11 @@ main {
 .remark { color: var(--copper); font-weight: 700; scroll-margin-bottom: 10px }
 
 /* The only toast is the warning about saving, which has a button of its own to dismiss it. */
-.page :global(.toast-dismiss) { display: none }
+.page :global(.toast :is(.toast-dismiss, kbd)) { display: none }
+
+/* Whatever is brought into sight stays clear of it. */
+:global(html:has(.toast)) { scroll-padding-bottom: 6.5rem }
+.page:has(:global(.toast)) { padding-bottom: 6.5rem }
 
 /* The plan and the diary are written on ruled paper. */
 .journal :global(section div) { border: 0; border-radius: 0; background: none }
@@ -75,14 +80,29 @@ main {
   .pencilling .atlas { position: sticky; z-index: 2; top: 0; order: -1; margin: 0 }
   .pencilling .atlas > :global(.map) { max-height: 52svh }
   .pencilling .turn { border-radius: 14px }
-  .pencilling :global(:is(.turn, .turn h2, button, .remark)) { scroll-margin-top: calc(min(90vw, 52svh) + 4.5rem) }
+  .pencilling :global(:is([tabindex], h2, button, .remark)) { scroll-margin-top: calc(min(90vw, 52svh) + 4.5rem) }
+}
+
+/* Under the map, a window as short as this has no room for both the buttons and the warning. */
+@media (max-width: 860px) and (orientation: portrait) and (height < 560px) {
+  .page:has(:global(.toast)) .pencilling .atlas { position: static }
+  .page:has(:global(.toast)) .pencilling :global(:is([tabindex], h2, button, .remark)) { scroll-margin-top: 8px }
 }
 
 @media (max-width: 860px) and (orientation: landscape) {
-  .pencilling { display: grid; grid-template-columns: repeat(2, minmax(0, 1fr)); gap: 8px }
-  .pencilling .play { display: block }
   .pencilling .play > :global(.handlebars) { position: relative; top: 0 }
+  .pencilling :global(:is([tabindex], h2, button, .remark)) { scroll-margin-top: 8px }
+}
+
+/* The signpost and the diary need the width that they have on the narrowest phone. */
+@media (560px <= width <= 860px) and (orientation: landscape) {
+  .pencilling { display: grid; grid-template-columns: minmax(304px, 1fr) minmax(0, 1fr); gap: 8px }
+  .pencilling .play { display: block }
   .pencilling .atlas { position: sticky; top: 4px; margin: 0 }
   .pencilling .turn { border: 0 }
-  .pencilling :global(:is(.turn, .turn h2, button, .remark)) { scroll-margin-top: 0 }
+}
+
+/* With no room beside them, the map keeps its size and scrolls away. */
+@media (width < 560px) and (orientation: landscape) {
+  .pencilling .atlas > :global(.map) { max-height: none }
 }

@@ -1,3 +1,4 @@
+import browser
 import icons { Icon }
 import site
 import widgets/dialog
@@ -22,6 +23,15 @@ const config = site.Config { base: "./" }
 claim never uses Storage.set except [saving.save, saving.save_plan]
 
 view Page() {
+  // The pencil changes the height and the order of what's above the keyboard's focus.
+  task keep_focus_in_sight {
+    run while game.is_pencilling
+    restart on game.plan.stops
+
+    await next_draw()
+    document.query_selector("main :focus-visible")?.scroll_into_view(block: :nearest)
+  }
+
   <div class="page light" on.keydown={keys.press(event)}>
     <header>
       <img src="onion.svg" alt="" width="44" height="44"/>

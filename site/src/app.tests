@@ -174,6 +174,7 @@ test "in any window, pencilling leaves every button whole and the focus in sight
     (320, 320, false),
     (320, 320, true),
     (320, 480, true),
+    (320, 560, true),
     (480, 270, false),
     (559, 240, false),
     (560, 240, true),

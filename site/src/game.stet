@@ -126,8 +126,10 @@ pub fn toggle_pencil() {
   @is_pencilling = not @is_pencilling
   @remark = ""
 
-  // On a phone, the map and the signpost change places.
+  // On a phone, the map and the signpost change places. If the day doesn't fit the window, its
+  // heading comes first, since this button is beside it.
   Window.scroll_into_view("turn")
+  Window.scroll_into_view("day")
 }
 
 // Every stroke of the pencil goes through here, so that it's saved.
