@@ -213,6 +213,20 @@ test "the new day comes into sight after turning back, with the pencil on or off
   }
 }
 
+fn expect_takings_in_sight(tab: BrowserTab, takings: Str, width: Int, height: Int) {
+  expect tab.texts(css(".turn dl > * > *")) == ["Your takings", takings, "Best possible", "55p"]
+  expect_in_sight(tab, css(".turn dl > * > *"), width, height)
+}
+
+test "on a phone held sideways, tapping Home on the map brings the takings into sight" {
+  set_time_limit(3m)
+  (width, height) = each((844, 340), (667, 375))
+  tab = open_phone(width, height)
+  ride_nights(tab, 1, 8)
+  tab.tap(css(".village.home"))
+  expect_takings_in_sight(tab, "55p", width, height)
+}
+
 test "a finger at the very edge of a night's button gets that night, and not the next" {
   set_time_limit(3m)
   tab = open_phone(320, 568)
