@@ -227,6 +227,30 @@ test "on a phone held sideways, tapping Home on the map brings the takings into 
   expect_takings_in_sight(tab, "55p", width, height)
 }
 
+test "however the seller rides home early, in any window, the takings come into sight" {
+  set_time_limit(5m)
+  (width, height) = each((844, 340), (667, 375), (860, 240), (320, 240), (320, 480), (1000, 300))
+  tab = open_phone(width, height)
+  for way in ["map", "button", "keyboard", "pencil on", "unsaved"] {
+    test_tabs.wait(1s)
+    tab.press_in("Sell {long_plan[0]}", "enter")
+    type_letters(tab, "recitals")
+    tab.press("enter")
+    if way == "pencil on" { tab.press_in("Plan", "enter") }
+    if way == "unsaved" { tab.set_storage_full(true) }
+    if way == "keyboard" {
+      for target in ["Ride home early", "End the round"] { tab.press_in(target, "enter") }
+    } else {
+      tab.tap(if way == "map" { css(".village.home") } else { "Ride home early" })
+      test_tabs.wait(1s)
+      tab.tap("End the round")
+    }
+
+    expect_takings_in_sight(tab, "4p", width, height)
+    tab.press_in("Ride it again", "enter")
+  }
+}
+
 test "a finger at the very edge of a night's button gets that night, and not the next" {
   set_time_limit(3m)
   tab = open_phone(320, 568)
