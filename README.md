@@ -18,8 +18,9 @@ It's a web page written in Stet, whose pages are experimental. It has only been 
   next sale.
 - **By night,** type the word, tap the onions in order, or drag them. They glow when they spell a
   word. "Hint" gives a letter at a time.
-- **At home,** your takings are set beside the best possible, and you can see the best round. A
-  complete round is eight sales, but you may ride home early from any village that has a road there.
+- **At home,** your takings are set beside the best possible, and you can see the best round. Riding
+  home brings both figures into sight. A complete round is eight sales, but you may ride home early from
+  any village that has a road there.
 - **Ctrl+Z** undoes the sale, or turns back a day. With the pencil on, it rubs out a stop instead. One
   press undoes one thing, however long it's held. Backspace puts back a letter, and repeats if it's held.
 
@@ -210,8 +211,8 @@ read, and a build stops if one can't.
   alone.
 - A dialog doesn't disturb a half-made word.
 - Refusals and hints are in sight on small windows, and so are the map and the plan's last stop while
-  pencilling, and the new day after turning back to a night. "Maps" and the diary show their words and
-  figures whole, down to 320 pixels wide, in one set of fonts.
+  pencilling, the new day after turning back to a night, and the takings after each way of riding home.
+  "Maps" and the diary show their words and figures whole, down to 320 pixels wide, in one set of fonts.
 - In windows of thirteen sizes, from 320×240 up, pencilling by keyboard leaves the buttons whole, and the
   one that has the focus in sight.
 - Everything else that the page shows or does: the ridden and dashed routes, hints, the keyboard, dragging and

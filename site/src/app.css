@@ -72,6 +72,21 @@ main {
   .turn :global(h2) { scroll-margin-top: calc(24vw + 1rem) }
 }
 
+/* At home, the onions keep clear of the takings. On a phone held sideways, they have to scroll away. */
+@media (max-width: 860px) and (orientation: portrait) {
+  .finished .turn, .finished :global(#takings) { scroll-margin-top: calc(24vw + 8px) }
+}
+
+@media (max-width: 860px) and (orientation: landscape) {
+  .finished .play > :global(.handlebars) { position: relative; top: 0 }
+}
+
+/* The onions would cover three quarters of a window as flat as this, so they scroll away. */
+@media (max-width: 860px) and (min-aspect-ratio: 3 / 1) {
+  .play > :global(.handlebars) { position: relative; top: 0 }
+  main :global(:is(.turn h2, .turn button, .journal button, .remark)) { scroll-margin-top: 8px }
+}
+
 /* While pencilling, the map and the plan's last stop stay in sight in place of the onions. */
 @media (max-width: 860px) and (orientation: portrait) {
   .pencilling { display: flex; flex-direction: column; gap: 8px }

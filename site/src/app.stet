@@ -41,7 +41,7 @@ view Page() {
       </hgroup>
       <Menu/>
     </header>
-    <main class.pencilling={game.is_pencilling}>
+    <main class.pencilling={game.is_pencilling} class.finished={game.round.is_home}>
       <div class="sheet play">
         <Handlebars/>
         <Turn/>

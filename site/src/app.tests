@@ -229,7 +229,8 @@ test "on a phone held sideways, tapping Home on the map brings the takings into 
 
 test "however the seller rides home early, in any window, the takings come into sight" {
   set_time_limit(5m)
-  (width, height) = each((844, 340), (667, 375), (860, 240), (320, 240), (320, 480), (1000, 300))
+  (width, height) =
+    each((844, 340), (667, 375), (860, 240), (320, 240), (320, 320), (320, 480), (1000, 300))
   tab = open_phone(width, height)
   for way in ["map", "button", "keyboard", "pencil on", "unsaved"] {
     test_tabs.wait(1s)

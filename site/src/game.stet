@@ -237,7 +237,15 @@ pub action ride_home() {
   if onions > 1 and not await confirm_early_end(onions) { return }
 
   // Another tab may have moved the round on while the question was showing.
-  if @round == asked_about { make_move(play => play.ride_home()) }
+  if @round != asked_about { return }
+  make_move(play => play.ride_home())
+
+  // This tab may have missed another's move, and have caught up with that instead.
+  if not @round.is_home { return }
+
+  // On a phone, Home on the map is a long way below. If not all of the turn fits, the figures do.
+  Window.scroll_into_view("turn")
+  Window.scroll_into_view("takings")
 }
 
 fn confirm_early_end(onions: Int) -> Bool {

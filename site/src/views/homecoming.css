@@ -1,4 +1,4 @@
-dl { display: grid; grid-template-columns: 1fr 1fr; gap: 8px; margin: 2px 0 }
+dl { display: grid; grid-template-columns: 1fr 1fr; gap: 8px; margin: 2px 0; scroll-margin-block: 8px }
 dl div { padding: 6px 10px 8px; border-radius: 10px; background: var(--paper) }
 dt { color: var(--faded); font-size: 0.95rem }
 
@@ -14,7 +14,7 @@ dd {
 }
 
 dl div:first-child dd { color: var(--copper) }
-dd svg { flex: 1; min-width: 0 }
+dd svg { flex: 1; min-width: 0; max-height: 25svh }
 rect { fill: #e29a55; stroke: #8a4a1c; stroke-width: 0.8; animation: drop 0.25s backwards }
 
 @keyframes drop {

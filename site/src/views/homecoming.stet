@@ -14,7 +14,7 @@ pub view Homecoming() {
       "Home early, with {game.round.word().size} onions"
     }
   </h2>
-  <dl>
+  <dl id="takings">
     <Purse label="Your takings" pence={@takings}/>
     <Purse label="Best possible" pence={@best}/>
   </dl>
