@@ -11,6 +11,10 @@ It's a web page written in Stet, whose pages are experimental. It has only been 
     stet prove          # proves the claims
     stet release        # writes the site to site/dist
 
+**An open question for the owner.** Pencilling must never change a round in any tab, and yet a stroke has to
+save all that its tab shows. So a stroke saves that tab's unsaved nights too, and another tab on that map
+then follows them. This is taken to be the earlier move arriving late. Should those nights wait for a move?
+
 ## Playing
 
 - **By day,** choose a gold price tag, on the map or the signpost. No village is visited twice, and a
@@ -21,6 +25,8 @@ It's a web page written in Stet, whose pages are experimental. It has only been 
 - **At home,** your takings are set beside the best possible, and you can see the best round. Riding
   home brings both figures into sight. A complete round is eight sales, but you may ride home early from
   any village that has a road there.
+- **On a phone,** the onions stay at the top of the window. They scroll away at home if it's held
+  sideways, and always in a window that's three times as wide as it's high.
 - **Ctrl+Z** undoes the sale, or turns back a day. With the pencil on, it rubs out a stop instead. One
   press undoes one thing, however long it's held. Backspace puts back a letter, and repeats if it's held.
 
@@ -157,7 +163,7 @@ word may raise them. In site/src/rules:
 | A tag adds, rubs out or swaps a stop as "Planning in pencil" says. A night at the plan's first village takes that stop off and keeps the rest up to the first that isn't allowed. A night elsewhere, or riding home, leaves no plan. Undone sales all go in front of the whole plan. | plan | |
 | The number of roads to Home is that of the shortest way through free villages. There's a warning just when there's no such way, or too few onions for it. | homeward | That it's measured from the plan's last stop is only tested. |
 | A saved plan changes only when you pencil on that same plan, or the round moves. It comes back with the same stops, and leaves other maps' plans alone. Whatever was saved, the plan that comes back starts where the seller is, and keeps the rules. | routes | That a tab can't pencil when it has missed another's move is only tested. |
-| What a tab couldn't save is part of its next save, whatever other tabs have saved on other maps. A round or a plan that another tab has saved since is what this tab shows, and a save on a different map doesn't write over it, or lower its score. Another tab's stroke never changes this tab's round. | ledger | That the page reads the storage again before each save, and writes what's due, is only tested. So is keeping unsaved changes when the storage is cleared. |
+| What a tab couldn't save on a map is part of its next save, unless another tab has saved on that same map. A round or a plan that another tab has saved since is what this tab shows, and a save on a different map doesn't write over it, or lower its score. Another tab's stroke never changes this tab's round. | ledger | That the page reads the storage again before each save, and writes what's due, is only tested. So is keeping unsaved changes when the storage is cleared. |
 | The check behind "Stranded" finds no sale only when the game would accept none. | position | |
 
 For all of these, it's only tested that each key and button does the right thing, that the page shows
@@ -222,7 +228,7 @@ read, and a build stops if one can't.
 
 | In site/src | |
 |-|-|
-| rules/ | The word book, a round, the maps, the planner of the best round, the reckoner of every map's best, the player's plan and its way home, the game in play and what's saved, with no vars or views |
+| rules/ | The word book, a round, the maps, the planner of the best round, the reckoner of every map's best, the player's plan and its way home, the game in play, what's saved and what's still to be, with no vars or views |
 | game.stet, saving.stet, keys.stet | The page's state, and what the player can do to it |
 | views/ | The map, the seller, the day, the night, the plan, the diary and the dialogs |
 
