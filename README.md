@@ -11,10 +11,6 @@ It's a web page written in Stet, whose pages are experimental. It has only been 
     stet prove          # proves the claims
     stet release        # writes the site to site/dist
 
-**An open question for the owner.** Pencilling must never change a round in any tab, and yet a stroke has to
-save all that its tab shows. So a stroke saves that tab's unsaved nights too, and another tab on that map
-then follows them. This is taken to be the earlier move arriving late. Should those nights wait for a move?
-
 ## Playing
 
 - **By day,** choose a gold price tag, on the map or the signpost. No village is visited twice, and a
@@ -86,7 +82,8 @@ While the storage is full or blocked, play goes on, and the tab keeps what it co
 - A warning shows after every move or stroke that isn't saved, even if the last one was dismissed. It
   stays until it's dismissed, or a save succeeds.
 - Once there's room, its next move or stroke saves all of that, on every map, and keeps what other tabs
-  have saved on other maps. So a stroke also saves the earlier moves that its plan goes on from.
+  have saved on other maps. So a stroke also saves its tab's unsaved nights, and another tab on that map
+  then follows them.
 - If another tab has meanwhile moved on the same map, its round and plan stand, and the first tab
   follows. If it has only pencilled, its plan stands. The first tab then keeps its unsaved nights, and
   saves them at its next move or stroke on that map. The higher best takings are kept either way.
