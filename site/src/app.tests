@@ -1,8 +1,8 @@
 import test_tabs { BoundingBox, BrowserTab, css }
 import ./playing {
-  expect_back_at_sizzlewick, expect_day_in_sight, expect_whole_diary, heading, long_plan, onions,
-  open_map_8, pencil, planned, remark, ride_home_with_47p, ride_nights, turn_back_button,
-  type_letters,
+  best_sales, expect_back_at_sizzlewick, expect_day_in_sight, expect_whole_diary, heading, onions,
+  open_map_8, pencil, planned, remark, ride_home_with_47p, ride_night, ride_nights,
+  turn_back_button, type_letters,
 }
 import ./rules/words
 
@@ -87,7 +87,7 @@ test "on a phone, the whole map and the plan's last stop stay in sight while pen
   (width, height) = each((320, 480), (375, 553), (390, 800), (667, 340), (900, 380))
   tab = open_phone(width, height)
   tab.tap("Plan")
-  var targets = long_plan[..6].map(sale => "Pencil {sale}")
+  var targets = best_sales[..6].map(sale => "Pencil {sale}")
   targets.push(css("[data-place='4'] .tag", text: "E 7p"))
   targets.extend(["Swap to E at Broth Abbas for 8p", "Ask the way"])
   for target in targets {
@@ -135,7 +135,7 @@ test "in a small, wide window the pencil leaves the signpost whole, and the diar
   (width, height) = each((320, 256), (390, 370), (427, 240))
   tab = open_map_8()
   tab.resize(width, height)
-  ride_nights(tab, 1, 1)
+  ride_night(tab, 1)
   diary_line = tab.bounding_box(css(".diary td", text: "RECITALS"))
   tab.click("Plan")
   pencil(tab, ["C at Stockpot for 9p"])
@@ -187,7 +187,7 @@ test "in any window, pencilling leaves every button whole and the focus in sight
   tab.set_storage_full(is_full)
   tab.press_in("Plan", "enter")
   expect_in_sight(tab, "Plan", width, height)
-  for sale in long_plan[..5] {
+  for sale in best_sales[..5] {
     tab_to(tab, "tab", "Pencil {sale}", width, height)
     tab.press("enter")
     expect_whole_buttons(tab)
@@ -234,7 +234,7 @@ test "however the seller rides home early, in any window, the takings come into 
   tab = open_phone(width, height)
   for way in ["map", "button", "keyboard", "pencil on", "unsaved"] {
     test_tabs.wait(1s)
-    tab.press_in("Sell {long_plan[0]}", "enter")
+    tab.press_in("Sell {best_sales[0]}", "enter")
     type_letters(tab, "recitals")
     tab.press("enter")
     if way == "pencil on" { tab.press_in("Plan", "enter") }

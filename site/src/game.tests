@@ -214,9 +214,9 @@ fn play_move(tab: BrowserTab, edit model: Model, edit rng: Rng) {
 
 fn expect_shown(tab: BrowserTab, model: Model) {
   expect onions(tab) == model.word().upper_ascii()
-  expect diary(tab, 2) == model.route.map(place => model.county.places[place].name)
-  expect diary(tab, 3) == model.spelled.map(word => word.upper_ascii())
-  expect diary(tab, 5) == model.takings.map(pence => "{pence}p")
+  expect diary(tab, :place) == model.route.map(place => model.county.places[place].name)
+  expect diary(tab, :word) == model.spelled.map(word => word.upper_ascii())
+  expect diary(tab, :takings) == model.takings.map(pence => "{pence}p")
   expect nights_with_button(tab) == List.filled_by(model.lines_with_button(), night => "{night}")
   expect planned(tab) == model.plan_lines() and way_home(tab) == model.way_home()
   figures: List<Text> = ["{model.takings[model.nights()]}p", "{model.best}p"]

@@ -1,8 +1,8 @@
 import test_tabs { BrowserTab, css }
 import ./playing {
-  diary, expect_back_at_sizzlewick, expect_day_in_sight, expect_whole_diary, heading, is_pencil_on,
-  long_plan, onions, open_map_8, open_with_plan, pencil, planned, remark, ride_home_with_47p,
-  ride_to_sageford, spend_night, turn_back_button, type_letters,
+  best_sales, diary, expect_back_at_sizzlewick, expect_day_in_sight, expect_whole_diary, heading,
+  is_pencil_on, onions, open_map_8, open_with_plan, pencil, planned, remark, ride_home_with_47p,
+  ride_night, ride_nights, spend_night, turn_back_button, type_letters,
 }
 
 with test_tabs
@@ -44,7 +44,7 @@ test "letters do nothing by day, or with Control held" {
 
 test "undo takes back the sale, and then the day" {
   tab = open_map_8()
-  spend_night(tab, "P at Gravy Hill for 4p", "recitals")
+  ride_night(tab, 1)
   tab.click("Sell C at Stockpot for 9p")
   tab.press("ctrl+z")
   expect onions(tab) == "RECITALS"
@@ -61,10 +61,11 @@ fn hold(tab: BrowserTab, keys: [Str], repeats: Int) {
 
 test "holding Ctrl+Z undoes only the sale, and the next press turns back the day" {
   tab = open_map_8()
-  spend_night(tab, "P at Gravy Hill for 4p", "recitals")
+  ride_night(tab, 1)
   tab.click("Sell C at Stockpot for 9p")
   hold(tab, ["ctrl", "z"], 3)
-  expect heading(tab) == "Day 2: leaving Gravy Hill" and diary(tab, 3) == ["PARTICLES", "RECITALS"]
+  expect heading(tab) == "Day 2: leaving Gravy Hill"
+    and diary(tab, :word) == ["PARTICLES", "RECITALS"]
   tab.press("ctrl+z")
   expect onions(tab) == "PARTICLES"
 }
@@ -73,7 +74,7 @@ test "each press undoes one thing, however it's made and however long it's held"
   set_time_limit(120s)
   keys: List<Str> = each(["ctrl", "z"], ["enter"], ["space"])
   tab = open_map_8()
-  ride_to_sageford(tab)
+  ride_nights(tab, 1, 7)
   tab.click("Sell S at Great Wobble for 9p")
   for presses, repeats in [30, 0, 1, 2, 9] {
     tab.focus(if presses == 0 { "Undo the sale" } else { "Turn back a day" })
@@ -92,22 +93,21 @@ test "a held Backspace goes on putting letters back" {
 
 test "with the pencil on, Ctrl+Z rubs out stops and never turns back a day" {
   tab = open_map_8()
-  spend_night(tab, long_plan[0], "recitals")
-  spend_night(tab, long_plan[1], "saltier")
+  ride_nights(tab, 1, 2)
   tab.click("Plan")
-  pencil(tab, long_plan[2..3])
+  pencil(tab, best_sales[2..3])
   tab.click("Plan")
   tab.click("Turn back a day")
   expect planned(tab) == ["2, Stockpot, C 9p, AEILRST, 13p", "3, Peel Green, I 8p, AELRST, 21p"]
   tab.click("Plan")
   for left in [1, 0, 0] {
     tab.press("ctrl+z")
-    expect planned(tab).size == left and diary(tab, 3) == ["PARTICLES", "RECITALS"]
+    expect planned(tab).size == left and diary(tab, :word) == ["PARTICLES", "RECITALS"]
   }
 }
 
 test "a held Ctrl+Z rubs out just one stop" {
-  tab = open_with_plan(long_plan[..3])
+  tab = open_with_plan(best_sales[..3])
   hold(tab, ["ctrl", "z"], 5)
   expect planned(tab).size == 2
 }
@@ -131,7 +131,7 @@ test "the keyboard alone can pencil, swap and rub out" {
   set_time_limit(120s)
   tab = open_map_8()
   press_by_keys(tab, "Plan")
-  for sale in long_plan[..4] { press_by_keys(tab, "Pencil {sale}") }
+  for sale in best_sales[..4] { press_by_keys(tab, "Pencil {sale}") }
   press_by_keys(tab, "Swap to R at Stockpot for 4p")
   expect planned(tab).last() == "3, Peel Green, I 8p, ACELST, 16p"
   expect tab.is_disabled("Swap to P at Peel Green for 6p")

@@ -33,30 +33,51 @@ pub fn spend_night(tab: BrowserTab, sale: Str, word: Str) {
   tab.press("enter")
 }
 
-// One column of the diary, counting from 1.
-pub fn diary(tab: BrowserTab, column: Int) -> List<Text> {
-  tab.texts(css(".diary tbody tr > :nth-child({column})"))
+pub fn ride_home_early(tab: BrowserTab) {
+  tab.click("Ride home early")
+  tab.click("End the round")
 }
+
+// Types a number under "Maps", and opens it.
+pub fn choose_map(tab: BrowserTab, map: Str) {
+  tab.click(css("#maps"))
+  tab.type("Map, from 1 to 366", map)
+  tab.click("Open")
+}
+
+// The diary's columns, from left to right.
+pub type DiaryColumn = night | place | word | sold | takings
+
+pub fn diary(tab: BrowserTab, column: DiaryColumn) -> List<Text> {
+  tab.texts(css(".diary tbody tr > :nth-child({Int(column) + 1})"))
+}
+
+// The total at the top of the diary.
+pub fn takings(tab: BrowserTab) -> Text { tab.texts(css(".diary header b")).join("") }
 
 // With the pencil on, chooses each of these on the signpost.
 pub fn pencil(tab: BrowserTab, sales: [Str]) {
   for sale in sales { tab.click("Pencil {sale}") }
 }
 
-// The sales of a best round.
-pub const long_plan: List<Str> = [
+// The sales and the words of a best round, which takes 55p.
+pub const best_sales: List<Str> = [
   "P at Gravy Hill for 4p", "C at Stockpot for 9p", "I at Peel Green for 8p",
   "R at Sizzlewick for 7p", "T at Chive End for 7p", "L at Broth Abbas for 4p",
   "E at Sageford for 7p", "S at Great Wobble for 9p",
 ]
 
-const long_plan_words: List<Str> = [
+pub const best_words: List<Str> = [
   "recitals", "saltier", "alters", "stale", "sale", "sea", "as", "a",
 ]
 
-// Rides some of that round's nights, counting from 1. All eight take 55p.
+// Rides one of that round's nights, counting from 1.
+pub fn ride_night(tab: BrowserTab, night: Int) {
+  spend_night(tab, best_sales[night - 1], best_words[night - 1])
+}
+
 pub fn ride_nights(tab: BrowserTab, first: Int, last: Int) {
-  for at in first - 1..last { spend_night(tab, long_plan[at], long_plan_words[at]) }
+  for night in first..=last { ride_night(tab, night) }
 }
 
 // Opens map 8 and pencils these, leaving the pencil on.
@@ -78,25 +99,9 @@ pub fn planned(tab: BrowserTab) -> List<Text> {
 
 pub fn way_home(tab: BrowserTab) -> Text { tab.texts(css(".plan .way-home")).join("") }
 
-// The first four nights of a best round, which take 28p.
-pub fn ride_to_sizzlewick(tab: BrowserTab) {
-  spend_night(tab, "P at Gravy Hill for 4p", "recitals")
-  spend_night(tab, "C at Stockpot for 9p", "saltier")
-  spend_night(tab, "I at Peel Green for 8p", "alters")
-  spend_night(tab, "R at Sizzlewick for 7p", "stale")
-}
-
-// The first seven, which take 46p.
-pub fn ride_to_sageford(tab: BrowserTab) {
-  ride_to_sizzlewick(tab)
-  spend_night(tab, "T at Chive End for 7p", "sale")
-  spend_night(tab, "L at Broth Abbas for 4p", "sea")
-  spend_night(tab, "E at Sageford for 7p", "as")
-}
-
 // A complete round that ends 8p short of the best.
 pub fn ride_home_with_47p(tab: BrowserTab) {
-  ride_to_sizzlewick(tab)
+  ride_nights(tab, 1, 4)
   spend_night(tab, "E at Spoke Poges for 9p", "salt")
   spend_night(tab, "L at Broth Abbas for 4p", "sat")
   spend_night(tab, "S at Sageford for 2p", "at")
@@ -114,8 +119,8 @@ pub fn nights_with_button(tab: BrowserTab) -> List<Text> {
 // What's shown once the 47p round has been turned back to night 4.
 pub fn expect_back_at_sizzlewick(tab: BrowserTab) {
   expect heading(tab) == "Day 5: leaving Sizzlewick" and onions(tab) == "STALE"
-  expect diary(tab, 3) == ["PARTICLES", "RECITALS", "SALTIER", "ALTERS", "STALE"]
-  expect diary(tab, 5) == ["0p", "4p", "13p", "21p", "28p"]
+  expect diary(tab, :word) == ["PARTICLES", "RECITALS", "SALTIER", "ALTERS", "STALE"]
+  expect diary(tab, :takings) == ["0p", "4p", "13p", "21p", "28p"]
   expect planned(tab) == [
     "5, Spoke Poges, E 9p, ALST, 37p", "6, Broth Abbas, L 4p, AST, 41p",
     "7, Sageford, S 2p, AT, 43p", "8, Great Wobble, T 4p, A, 47p",

@@ -1,8 +1,8 @@
 import test_tabs { BrowserTab, css, open_tab }
 import ./playing {
-  diary, expect_back_at_sizzlewick, heading, is_pencil_on, is_warned, long_plan, onions, open_map_8,
-  open_with_plan, pencil, planned, remark, ride_home_with_47p, ride_nights, ride_to_sageford,
-  sale_label, spend_night, turn_back_button, type_letters,
+  best_sales, choose_map, diary, expect_back_at_sizzlewick, heading, is_pencil_on, is_warned,
+  onions, open_map_8, open_with_plan, pencil, planned, remark, ride_home_early, ride_home_with_47p,
+  ride_night, ride_nights, sale_label, spend_night, turn_back_button, type_letters,
 }
 import ./rules/almanac
 
@@ -10,7 +10,7 @@ with test_tabs
 
 test "a reload keeps the nights that were written down, and only those" {
   tab = open_map_8()
-  spend_night(tab, "P at Gravy Hill for 4p", "recitals")
+  ride_night(tab, 1)
   tab.click("Sell C at Stockpot for 9p")
   tab.reload()
   expect heading(tab) == "Day 2: leaving Gravy Hill" and onions(tab) == "RECITALS"
@@ -26,14 +26,13 @@ test "a round that used SEPAL keeps all its nights after a reload" {
   spend_night(tab, "R at Saddlesore for 5p", "asleep")
   spend_night(tab, "E at Sageford for 5p", "sepal")
   tab.reload()
-  expect diary(tab, 3) == ["PLASTERED", "RELAPSED", "RELAPSE", "ASLEEP", "SEPAL"]
+  expect diary(tab, :word) == ["PLASTERED", "RELAPSED", "RELAPSE", "ASLEEP", "SEPAL"]
 }
 
 test "a finished round stays finished until it's ridden again" {
   tab = open_map_8()
-  spend_night(tab, "P at Gravy Hill for 4p", "recitals")
-  tab.click("Ride home early")
-  tab.click("End the round")
+  ride_night(tab, 1)
+  ride_home_early(tab)
   tab.reload()
   expect heading(tab) == "Home early, with 8 onions"
   tab.click("Ride it again")
@@ -43,12 +42,11 @@ test "a finished round stays finished until it's ridden again" {
 
 test "a saved round that breaks the rules is cut short" {
   tab = open_map_8()
-  spend_night(tab, "P at Gravy Hill for 4p", "recitals")
-  spend_night(tab, "C at Stockpot for 9p", "saltier")
+  ride_nights(tab, 1, 2)
   text = tab.stored(:local, "onion-rounds") else ""
   tab.store(:local, "onion-rounds", text.replace("saltier", "onions"))
   tab.reload()
-  expect diary(tab, 3) == ["PARTICLES", "RECITALS"]
+  expect diary(tab, :word) == ["PARTICLES", "RECITALS"]
 }
 
 test "a tab follows the round that another has saved, and says so" {
@@ -70,16 +68,16 @@ test "a tab follows another back to a night, even from the best round" {
 
 test "a yes to riding home doesn't end a round that has moved on since the question" {
   (first, second) = (open_map_8(), open_map_8())
-  spend_night(first, "P at Gravy Hill for 4p", "recitals")
+  ride_night(first, 1)
   first.click("Ride home early")
-  spend_night(second, "C at Stockpot for 9p", "saltier")
+  ride_night(second, 2)
   first.click("End the round")
   expect heading(first) == "Day 3: leaving Stockpot" and heading(second) == heading(first)
 }
 
 test "a half-made word outlasts another map's save, and the storage being cleared" {
   tab = open_map_8()
-  spend_night(tab, "P at Gravy Hill for 4p", "recitals")
+  ride_night(tab, 1)
   tab.click("Sell C at Stockpot for 9p")
   type_letters(tab, "sal")
   text = tab.stored(:local, "onion-rounds") else panic("a night was saved")
@@ -91,19 +89,18 @@ test "a half-made word outlasts another map's save, and the storage being cleare
   type_letters(tab, "tier")
   tab.press("enter")
   tab.reload()
-  expect diary(tab, 3) == ["PARTICLES", "RECITALS", "SALTIER"]
+  expect diary(tab, :word) == ["PARTICLES", "RECITALS", "SALTIER"]
 }
 
 test "the round goes on while the storage is full, and is saved once there's room" {
   tab = open_map_8()
-  spend_night(tab, "P at Gravy Hill for 4p", "recitals")
+  ride_night(tab, 1)
   tab.set_storage_full(true)
-  spend_night(tab, "C at Stockpot for 9p", "saltier")
-  spend_night(tab, "I at Peel Green for 8p", "alters")
+  ride_nights(tab, 2, 3)
   tab.set_storage_full(false)
-  spend_night(tab, "R at Sizzlewick for 7p", "stale")
+  ride_night(tab, 4)
   tab.reload()
-  expect diary(tab, 3) == ["PARTICLES", "RECITALS", "SALTIER", "ALTERS", "STALE"]
+  expect diary(tab, :word) == ["PARTICLES", "RECITALS", "SALTIER", "ALTERS", "STALE"]
 }
 
 test "a tab that was left open doesn't erase the nights that were played in another" {
@@ -112,7 +109,7 @@ test "a tab that was left open doesn't erase the nights that were played in anot
   spend_night(left_open, "S at Great Wobble for 9p", "particle")
   other.reload()
   other.click("Turn back a day")
-  ride_to_sageford(other)
+  ride_nights(other, 1, 7)
   other.close()
   left_open.click("Turn back a day")
   left_open.reload()
@@ -121,14 +118,14 @@ test "a tab that was left open doesn't erase the nights that were played in anot
 
 test "two tabs on different maps don't save over each other" {
   (first, second) = (open_map_8(), open_tab("/?map=9"))
-  spend_night(first, "P at Gravy Hill for 4p", "recitals")
+  ride_night(first, 1)
   best = almanac.puzzle(9).best
   spend_night(second, sale_label(best.county, best.stops[0].sale), best.stops[0].word)
-  spend_night(first, "C at Stockpot for 9p", "saltier")
+  ride_night(first, 2)
   first.reload()
   second.reload()
-  expect diary(first, 3) == ["PARTICLES", "RECITALS", "SALTIER"]
-  expect diary(second, 3) == ["TRADESMEN", best.stops[0].word.upper_ascii()]
+  expect diary(first, :word) == ["PARTICLES", "RECITALS", "SALTIER"]
+  expect diary(second, :word) == ["TRADESMEN", best.stops[0].word.upper_ascii()]
 }
 
 // This is what the first version of the page saved.
@@ -141,7 +138,7 @@ test "a round and a score that the first version saved still come back" {
   tab = open_map_8()
   tab.store(:local, "onion-rounds", first_version)
   tab.reload()
-  expect diary(tab, 3) == ["PARTICLES", "ARTICLES", "REALIST"]
+  expect diary(tab, :word) == ["PARTICLES", "ARTICLES", "REALIST"]
   expect tab.texts(css(".turn dd")) == ["13p", "55p"]
   tab.click("Map 8")
   expect tab.is_visible("13p of 55p")
@@ -152,8 +149,7 @@ test "a round and a score are saved just as the first version saved them" {
   tab = open_map_8()
   spend_night(tab, "P at Gravy Hill for 4p", "articles")
   spend_night(tab, "C at Stockpot for 9p", "realist")
-  tab.click("Ride home early")
-  tab.click("End the round")
+  ride_home_early(tab)
   expect tab.stored(:local, "onion-rounds") == first_version
 }
 
@@ -173,9 +169,9 @@ test "no move from a tab that has missed a save can replace it" {
   for target in earlier_clicks { tab.click(target) }
   tab.store(:local, "onion-rounds", first_version, is_heard: false)
   tab.click(move)
-  expect diary(tab, 3) == ["PARTICLES", "ARTICLES", "REALIST"]
+  expect diary(tab, :word) == ["PARTICLES", "ARTICLES", "REALIST"]
   tab.reload()
-  expect diary(tab, 3) == ["PARTICLES", "ARTICLES", "REALIST"]
+  expect diary(tab, :word) == ["PARTICLES", "ARTICLES", "REALIST"]
 }
 
 test "a saved price that the village doesn't pay can't be brought home" {
@@ -191,7 +187,7 @@ test "saved text that can't be read starts a fresh round, which is then saved" {
   tab.reload()
   spend_night(tab, "S at Great Wobble for 9p", "particle")
   tab.reload()
-  expect diary(tab, 3) == ["PARTICLES", "PARTICLE"]
+  expect diary(tab, :word) == ["PARTICLES", "PARTICLE"]
   expect tab.stored(:local, "onion-rounds.unread") == first_version.first_bytes(40)
 }
 
@@ -199,14 +195,14 @@ test "tabs share a plan, and pencilling doesn't disturb a half-made night" {
   first = open_map_8()
   first.click("Sell P at Gravy Hill for 4p")
   type_letters(first, "rec")
-  second = open_with_plan(long_plan[..3])
+  second = open_with_plan(best_sales[..3])
   expect planned(first).size == 3 and planned(first) == planned(second) and remark(first) == ""
   expect heading(first) == "Night 1 at Gravy Hill"
   expect first.texts(css(".hook:not(.waiting)")) == ["R", "E", "C"]
   type_letters(first, "itals")
   first.press("enter")
   for tab in [first, second] {
-    expect diary(tab, 3) == ["PARTICLES", "RECITALS"]
+    expect diary(tab, :word) == ["PARTICLES", "RECITALS"]
     expect planned(tab) == ["2, Stockpot, C 9p, AEILRST, 13p", "3, Peel Green, I 8p, AELRST, 21p"]
   }
 
@@ -215,10 +211,9 @@ test "tabs share a plan, and pencilling doesn't disturb a half-made night" {
 
 test "the pencil goes off when another tab rides home" {
   first = open_map_8()
-  spend_night(first, "P at Gravy Hill for 4p", "recitals")
+  ride_night(first, 1)
   second = open_with_plan(["C at Stockpot for 9p"])
-  first.click("Ride home early")
-  first.click("End the round")
+  ride_home_early(first)
   expect second.count(css(".plan")) == 0 and second.count(css(".tag.open")) == 0
   first.click("Ride it again")
   expect planned(second) == ["1, Gravy Hill, P 4p, ACEILRST, 4p"] and not is_pencil_on(second)
@@ -239,16 +234,16 @@ test "a round that was saved earlier has no plan, and pencilling leaves its text
 
 test "pencilling doesn't cost any tab the nights that it couldn't save" {
   (riding, other) = (open_map_8(), open_map_8())
-  spend_night(riding, "P at Gravy Hill for 4p", "recitals")
+  ride_night(riding, 1)
   riding.set_storage_full(true)
-  spend_night(riding, "C at Stockpot for 9p", "saltier")
+  ride_night(riding, 2)
   riding.click("Plan")
   pencil(riding, ["I at Peel Green for 8p"])
   expect planned(riding) == ["3, Peel Green, I 8p, AELRST, 21p"]
   riding.set_storage_full(false)
   other.click("Plan")
   pencil(other, ["I at Peel Green for 8p"])
-  expect diary(riding, 3) == ["PARTICLES", "RECITALS", "SALTIER"]
+  expect diary(riding, :word) == ["PARTICLES", "RECITALS", "SALTIER"]
 
   // The plan that was saved stands, and nothing of it is ahead of a seller who's at Stockpot.
   expect planned(other) == ["2, Peel Green, I 8p, ACELRST, 12p"] and planned(riding) == []
@@ -274,11 +269,11 @@ test "a tab that has missed a stroke can't write over it, by pencilling or by ri
   tab.store(:local, "onion-plans", two_stops, is_heard: false)
   if each(true, false) {
     tab.click("Plan")
-    pencil(tab, long_plan[..1])
+    pencil(tab, best_sales[..1])
     expect planned(tab) == ["1, Gravy Hill, P 4p, ACEILRST, 4p", "2, Stockpot, C 9p, AEILRST, 13p"]
     expect remark(tab) == "This plan has changed in another tab, so that stroke wasn’t kept."
   } else {
-    spend_night(tab, long_plan[0], "recitals")
+    ride_night(tab, 1)
     expect planned(tab) == ["2, Stockpot, C 9p, AEILRST, 13p"]
   }
 }
@@ -297,17 +292,17 @@ test "a saved plan that breaks the rules is cut short, and one that can't be rea
   tab = open_map_8()
   tab.store(:local, "onion-plans", two_stops.replace(`"price":9`, `"price":8`))
   expect planned(tab) == ["1, Gravy Hill, P 4p, ACEILRST, 4p"]
-  spend_night(tab, long_plan[0], "recitals")
+  ride_night(tab, 1)
   tab.store(:local, "onion-plans", two_stops.first_bytes(40))
   tab.reload()
-  expect diary(tab, 3) == ["PARTICLES", "RECITALS"] and planned(tab) == []
+  expect diary(tab, :word) == ["PARTICLES", "RECITALS"] and planned(tab) == []
 }
 
 // Leaves night 1 saved and night 2 unsaved, with room again.
 fn miss_saving_night_2(tab: BrowserTab) {
-  ride_nights(tab, 1, 1)
+  ride_night(tab, 1)
   tab.set_storage_full(true)
-  ride_nights(tab, 2, 2)
+  ride_night(tab, 2)
   tab.click("Dismiss")
   tab.set_storage_full(false)
 }
@@ -323,18 +318,19 @@ test "a round is saved once there's room, though another tab has saved on anothe
   expect first.texts(css(".turn dd")) == ["55p", "55p"]
   first.click("Map 8")
   expect first.is_visible("55p, perfect")
-  expect heading(second) == "Day 2: leaving Leek St Mary" and diary(second, 5) == ["0p", "8p"]
+  expect heading(second) == "Day 2: leaving Leek St Mary"
+    and diary(second, :takings) == ["0p", "8p"]
 }
 
 test "a plan is saved once there's room, though another tab has pencilled on another map" {
   set_time_limit(120s)
-  (first, second) = (open_with_plan(long_plan[..1]), open_tab("/?map=1"))
+  (first, second) = (open_with_plan(best_sales[..1]), open_tab("/?map=1"))
   first.set_storage_full(true)
-  pencil(first, long_plan[1..2])
+  pencil(first, best_sales[1..2])
   first.set_storage_full(false)
   second.click("Plan")
   pencil(second, ["G at Leek St Mary for 8p"])
-  pencil(first, long_plan[2..4])
+  pencil(first, best_sales[2..4])
   for tab in [first, second] { tab.reload() }
   expect planned(first).size == 4 and planned(first).last() == "4, Sizzlewick, R 7p, AELST, 28p"
   expect planned(second) == ["1, Leek St Mary, G 8p, ADEINRST, 8p"]
@@ -348,7 +344,7 @@ test "a round that another tab has saved stands, and a tab with an unsaved night
   spend_night(second, "I at Peel Green for 8p", "cartels")
   for tab in [first, second] {
     expect heading(tab) == "Day 3: leaving Peel Green" and onions(tab) == "CARTELS"
-    expect diary(tab, 5) == ["0p", "4p", "12p"]
+    expect diary(tab, :takings) == ["0p", "4p", "12p"]
   }
 
   expect remark(first) == "This round has moved on in another tab."
@@ -367,7 +363,7 @@ test "a stroke saves the nights that its plan goes on from" {
   tab = open_map_8()
   miss_saving_night_2(tab)
   tab.click("Plan")
-  pencil(tab, long_plan[2..3])
+  pencil(tab, best_sales[2..3])
   tab.reload()
   expect heading(tab) == "Day 3: leaving Stockpot"
   expect planned(tab) == ["3, Peel Green, I 8p, AELRST, 21p"]
@@ -376,15 +372,15 @@ test "a stroke saves the nights that its plan goes on from" {
 test "what couldn't be saved outlasts making room by clearing the storage" {
   set_time_limit(120s)
   tab = open_map_8()
-  ride_nights(tab, 1, 1)
+  ride_night(tab, 1)
   tab.click("Plan")
-  pencil(tab, long_plan[1..2])
+  pencil(tab, best_sales[1..2])
   tab.set_storage_full(true)
-  pencil(tab, long_plan[2..3])
+  pencil(tab, best_sales[2..3])
   is_heard = each(true, false)
   for key in ["onion-rounds", "onion-plans"] { tab.store(:local, key, none, is_heard: is_heard) }
   tab.set_storage_full(false)
-  pencil(tab, long_plan[3..4])
+  pencil(tab, best_sales[3..4])
   tab.reload()
   expect heading(tab) == "Day 2: leaving Gravy Hill" and planned(tab).size == 3
 }
@@ -393,8 +389,9 @@ test "a move on the next map saves the last one's round, unless another tab has 
   set_time_limit(3m)
   (tab, other) = (open_map_8(), open_map_8())
   tab.set_storage_full(true)
-  ride_nights(tab, 1, 1)
-  for target in ["Ride home early", "End the round", "Dismiss"] { tab.click(target) }
+  ride_night(tab, 1)
+  ride_home_early(tab)
+  tab.click("Dismiss")
   tab.set_storage_full(false)
   rival = each("nothing", "a night", "a plan")
   if rival == "a night" { spend_night(other, "S at Great Wobble for 9p", "particle") }
@@ -403,9 +400,7 @@ test "a move on the next map saves the last one's round, unless another tab has 
     pencil(other, ["S at Great Wobble for 9p"])
   }
 
-  tab.click("Map 8")
-  tab.type("Map, from 1 to 366", "1")
-  tab.click("Open")
+  choose_map(tab, "1")
   spend_night(tab, "G at Leek St Mary for 8p", "detrains")
   other.reload()
   match rival {
@@ -429,12 +424,12 @@ test "a dismissed warning comes back after each move or stroke that isn't saved"
   tab = open_map_8()
   tab.set_storage_full(true)
   for night in 1..=2 {
-    ride_nights(tab, night, night)
+    ride_night(tab, night)
     dismiss_warning(tab)
   }
 
   tab.click("Plan")
-  pencil(tab, long_plan[2..3])
+  pencil(tab, best_sales[2..3])
   dismiss_warning(tab)
   tab.set_storage_full(false)
   tab.click("Follow the plan")
@@ -442,15 +437,15 @@ test "a dismissed warning comes back after each move or stroke that isn't saved"
   tab.press("enter")
   expect not is_warned(tab)
   tab.reload()
-  expect heading(tab) == "Day 4: leaving Peel Green" and diary(tab, 5).last() == "21p"
+  expect heading(tab) == "Day 4: leaving Peel Green" and diary(tab, :takings).last() == "21p"
 }
 
 test "there's one warning however many saves fail, and it goes when one succeeds" {
   tab = open_with_plan([])
   tab.set_storage_full(true)
-  pencil(tab, long_plan[..2])
+  pencil(tab, best_sales[..2])
   expect is_warned(tab) and tab.count("Dismiss") == 1
   tab.set_storage_full(false)
-  pencil(tab, long_plan[2..3])
+  pencil(tab, best_sales[2..3])
   expect not is_warned(tab)
 }

@@ -1,6 +1,9 @@
 import json
 import test_tabs { BoundingBox, BrowserTab, css, open_tab }
-import ../playing { heading, long_plan, open_map_8, open_with_plan, pencil, planned, spend_night }
+import ../playing {
+  best_sales, heading, open_map_8, open_with_plan, pencil, planned, ride_home_early, ride_night,
+  spend_night,
+}
 import ../rules/almanac { MapNumber, map_count }
 import ../rules/county { County }
 import ../rules/progress { Progress }
@@ -49,7 +52,7 @@ fn night_numbers(tab: BrowserTab, village: Int) -> List<Text> {
 
 test "the plan is dashed on from the seller, and each stop has its night's number" {
   tab = open_map_8()
-  spend_night(tab, long_plan[0], "recitals")
+  ride_night(tab, 1)
   tab.click("Plan")
   tab.click(css("[data-place='5'] .tag", text: "C 9p"))
   tab.click(css("[data-place='6'] .tag", text: "I 8p"))
@@ -69,7 +72,7 @@ test "the plan is dashed on from the seller, and each stop has its night's numbe
 }
 
 test "tonight's village has one number if it's the plan's first, and two if it's a later one" {
-  tab = open_with_plan(long_plan)
+  tab = open_with_plan(best_sales)
   tab.click("Plan")
   tab.click("Sell T at Gravy Hill for 6p")
   expect night_numbers(tab, 2) == ["1"]
@@ -79,7 +82,7 @@ test "tonight's village has one number if it's the plan's first, and two if it's
 }
 
 test "a tag in a pencilled village swaps its letter, or rubs it out" {
-  tab = open_with_plan(long_plan)
+  tab = open_with_plan(best_sales)
   r_at_stockpot = css("[data-place='5'] .tag", text: "R 4p")
   tab.click(r_at_stockpot)
   swapped: List<Text> = [
@@ -97,9 +100,9 @@ test "a tag in a pencilled village swaps its letter, or rubs it out" {
 
 test "with the pencil on, Home on the map doesn't end the round" {
   tab = open_map_8()
-  spend_night(tab, long_plan[0], "recitals")
+  ride_night(tab, 1)
   tab.click("Plan")
-  pencil(tab, long_plan[1..2])
+  pencil(tab, best_sales[1..2])
   tab.click(css(".village.home"))
   expect tab.count(css("dialog")) == 0 and planned(tab).size == 1
 }
@@ -169,8 +172,7 @@ test "every map is drawn with just its own villages, prices, roads and best taki
 test "the next map keeps nothing from the last one's drawing" {
   tab = open_map_8()
   spend_night(tab, "P at Gravy Hill for 4p", "articles")
-  tab.click("Ride home early")
-  tab.click("End the round")
+  ride_home_early(tab)
   tab.click("Show the best round")
   tab.click("Next map")
   expect_drawn(tab, almanac.puzzle(9).best.county)

@@ -1,7 +1,7 @@
 import test_tabs { css }
 import ../playing {
-  diary, heading, is_pencil_on, long_plan, onions, open_map_8, open_with_plan, pencil, planned,
-  remark, spend_night, type_letters, way_home,
+  best_sales, best_words, diary, heading, is_pencil_on, onions, open_map_8, open_with_plan, pencil,
+  planned, remark, spend_night, type_letters, way_home,
 }
 
 with test_tabs
@@ -43,9 +43,9 @@ test "turning back a day brings the onion back" {
   expect heading(tab) == "Day 1: leaving Home" and onions(tab) == "PARTICLES"
 }
 
-test "the long plan is kept, followed home for 55p, and comes back to be ridden again" {
+test "a whole plan is kept, followed home for 55p, and comes back to be ridden again" {
   set_time_limit(120s)
-  tab = open_with_plan(long_plan)
+  tab = open_with_plan(best_sales)
   whole = planned(tab)
   expect whole.size == 8 and whole[7] == "8, Great Wobble, S 9p, A, 55p"
   expect way_home(tab) == "Home is 1 road away." and tab.count(css(".warning")) == 0
@@ -57,7 +57,7 @@ test "the long plan is kept, followed home for 55p, and comes back to be ridden 
   tab.visit("/?map=2")
   tab.visit("/?map=8")
   expect planned(tab) == whole and not is_pencil_on(tab)
-  for night, word in "recitals saltier alters stale sale sea as a".words().list() {
+  for night, word in best_words {
     tab.click("Follow the plan")
     type_letters(tab, word)
     tab.press("enter")
@@ -68,7 +68,7 @@ test "the long plan is kept, followed home for 55p, and comes back to be ridden 
   expect tab.texts(css(".turn dd")) == ["55p", "55p"] and planned(tab) == []
   tab.click("Ride it again")
   expect heading(tab) == "Day 1: leaving Home" and onions(tab) == "PARTICLES"
-  expect planned(tab) == whole and diary(tab, 3) == ["PARTICLES"]
+  expect planned(tab) == whole and diary(tab, :word) == ["PARTICLES"]
 }
 
 test "stops that leave no word are pencilled like any others, and refused only when followed" {
@@ -88,7 +88,7 @@ test "stops that leave no word are pencilled like any others, and refused only w
 }
 
 test "a night at the first village with another letter keeps the stops that are still allowed" {
-  tab = open_with_plan(long_plan)
+  tab = open_with_plan(best_sales)
   tab.click("Plan")
   spend_night(tab, "T at Gravy Hill for 6p", "replicas")
   expect planned(tab) == [
@@ -99,7 +99,7 @@ test "a night at the first village with another letter keeps the stops that are 
 }
 
 test "a sale elsewhere leaves the plan whole until its word is written" {
-  tab = open_with_plan(long_plan)
+  tab = open_with_plan(best_sales)
   whole = planned(tab)
   tab.click("Follow the plan")
   tab.click("Undo the sale")

@@ -1,9 +1,9 @@
 import json
 import test_tabs { BrowserTab, css }
 import ../playing {
-  diary, expect_back_at_sizzlewick, expect_whole_diary, heading, is_pencil_on, long_plan,
-  nights_with_button, onions, open_map_8, pencil, planned, ride_home_with_47p, ride_to_sageford,
-  spend_night, turn_back_button, type_letters,
+  diary, expect_back_at_sizzlewick, expect_whole_diary, heading, is_pencil_on, nights_with_button,
+  onions, open_map_8, pencil, planned, ride_home_early, ride_home_with_47p, ride_night, ride_nights,
+  spend_night, takings, turn_back_button, type_letters,
 }
 import ../rules/almanac
 import ../rules/progress { Progress }
@@ -12,33 +12,25 @@ with test_tabs
 
 test "the diary has each night's word and a running total, and forgets a day that's undone" {
   tab = open_map_8()
-  spend_night(tab, "P at Gravy Hill for 4p", "recitals")
-  spend_night(tab, "C at Stockpot for 9p", "saltier")
+  ride_nights(tab, 1, 2)
   tab.click("Sell I at Peel Green for 8p")
-  expect diary(tab, 1) == ["0", "1", "2"]
-  expect diary(tab, 2) == ["Home", "Gravy Hill", "Stockpot"]
-  expect diary(tab, 3) == ["PARTICLES", "RECITALS", "SALTIER"]
-  expect diary(tab, 4) == ["", "P 4p", "C 9p"]
-  expect diary(tab, 5) == ["0p", "4p", "13p"]
-  expect tab.texts(css(".diary header b")) == ["13p"]
+  expect diary(tab, :night) == ["0", "1", "2"]
+  expect diary(tab, :place) == ["Home", "Gravy Hill", "Stockpot"]
+  expect diary(tab, :word) == ["PARTICLES", "RECITALS", "SALTIER"]
+  expect diary(tab, :sold) == ["", "P 4p", "C 9p"]
+  expect diary(tab, :takings) == ["0p", "4p", "13p"]
+  expect takings(tab) == "13p"
   tab.click("Undo the sale")
   tab.click("Turn back a day")
-  expect diary(tab, 3) == ["PARTICLES", "RECITALS"]
-  expect tab.texts(css(".diary header b")) == ["4p"]
+  expect diary(tab, :word) == ["PARTICLES", "RECITALS"]
+  expect takings(tab) == "4p"
 }
-
-fn takings(tab: BrowserTab) -> Text { tab.texts(css(".diary header b")).join("") }
 
 fn best_under_maps(tab: BrowserTab) -> Text {
   tab.click("Map 8")
   best = tab.texts(css("dialog tbody tr > :last-child")).join("")
   tab.click("Close")
   best
-}
-
-fn ride_home_early(tab: BrowserTab) {
-  tab.click("Ride home early")
-  tab.click("End the round")
 }
 
 test "a round that's home turns back to a night, with its later sales in pencil" {
@@ -60,10 +52,7 @@ test "another ending can raise the best takings, and never lowers them" {
   tab = open_map_8()
   ride_home_with_47p(tab)
   tab.click(turn_back_button(4))
-  spend_night(tab, "T at Chive End for 7p", "sale")
-  spend_night(tab, "L at Broth Abbas for 4p", "sea")
-  spend_night(tab, "E at Sageford for 7p", "as")
-  spend_night(tab, "S at Great Wobble for 9p", "a")
+  ride_nights(tab, 5, 8)
   tab.click("Ride home")
   expect tab.texts(css(".turn dd")) == ["55p", "55p"]
   tab.click(turn_back_button(1))
@@ -74,21 +63,21 @@ test "another ending can raise the best takings, and never lowers them" {
 test "at home, the last line's button undoes just the ride home, which Ctrl+Z doesn't" {
   set_time_limit(120s)
   tab = open_map_8()
-  ride_to_sageford(tab)
+  ride_nights(tab, 1, 7)
   ride_home_early(tab)
   tab.press("ctrl+z")
   expect tab.texts(css(".turn dd")) == ["46p", "55p"]
   tab.click(turn_back_button(7))
   expect heading(tab) == "Day 8: leaving Sageford" and onions(tab) == "AS"
   expect takings(tab) == "46p" and planned(tab) == []
-  spend_night(tab, "S at Great Wobble for 9p", "a")
+  ride_night(tab, 8)
   tab.click("Ride home")
   expect tab.texts(css(".turn dd")) == ["55p", "55p"]
 }
 
 test "the later sales go in front of the plan, and the pencil stays on" {
   tab = open_map_8()
-  for night, word in ["recitals", "saltier", "alters"] { spend_night(tab, long_plan[night], word) }
+  ride_nights(tab, 1, 3)
   tab.click("Plan")
   pencil(tab, ["R at Sizzlewick for 7p"])
   expect nights_with_button(tab) == ["0", "1", "2"]
@@ -108,8 +97,7 @@ test "the later sales go in front of the plan, and the pencil stays on" {
 
 test "no line has the button during a half-made night" {
   tab = open_map_8()
-  spend_night(tab, "P at Gravy Hill for 4p", "recitals")
-  spend_night(tab, "C at Stockpot for 9p", "saltier")
+  ride_nights(tab, 1, 2)
   tab.click("Sell I at Peel Green for 8p")
   type_letters(tab, "al")
   expect nights_with_button(tab) == []
@@ -122,14 +110,14 @@ test "the best round's lines have no button" {
   spend_night(tab, "S at Great Wobble for 9p", "particle")
   ride_home_early(tab)
   tab.click("Show the best round")
-  expect diary(tab, 1).size == 9 and nights_with_button(tab) == []
+  expect diary(tab, :night).size == 9 and nights_with_button(tab) == []
   tab.click("Show my round")
   expect nights_with_button(tab) == ["0", "1"]
 }
 
 test "the button's icon is explained when the pointer rests on it" {
   tab = open_map_8()
-  spend_night(tab, "P at Gravy Hill for 4p", "recitals")
+  ride_night(tab, 1)
   tab.hover(turn_back_button(0))
   test_tabs.wait(1s)
   expect tab.texts(test_tabs.role(:tooltip)) == ["Turn back to here"]

@@ -1,11 +1,13 @@
 import test_tabs { css, open_tab }
-import ../playing { diary, heading, onions, open_map_8, prompt, ride_to_sageford, spend_night }
+import ../playing {
+  diary, heading, onions, open_map_8, prompt, ride_home_early, ride_nights, spend_night,
+}
 
 with test_tabs
 
 test "a perfect round matches the best possible takings" {
   tab = open_map_8()
-  ride_to_sageford(tab)
+  ride_nights(tab, 1, 7)
   spend_night(tab, "S at Great Wobble for 9p", "")
   expect prompt(tab) == "The last onion is for the soup, and home is just down the road."
   tab.click("Ride home")
@@ -80,17 +82,16 @@ test "riding home early asks first, and then ends the round" {
 test "the best round is shown on request, and is put away for another try" {
   tab = open_map_8()
   spend_night(tab, "S at Great Wobble for 9p", "particle")
-  tab.click("Ride home early")
-  tab.click("End the round")
+  ride_home_early(tab)
   tab.click("Show the best round")
-  expect diary(tab, 3).join(" ") == "PARTICLES ARTICLES REALIST ALERTS LEAST ALES SEA AS A"
-  expect diary(tab, 5).join(" ") == "0p 4p 13p 21p 28p 35p 39p 46p 55p"
+  expect diary(tab, :word).join(" ") == "PARTICLES ARTICLES REALIST ALERTS LEAST ALES SEA AS A"
+  expect diary(tab, :takings).join(" ") == "0p 4p 13p 21p 28p 35p 39p 46p 55p"
   expect tab.count(css(".tag.sold")) == 8 and tab.count(css(".ridden path")) == 9
   tab.click("Show my round")
-  expect diary(tab, 3) == ["PARTICLES", "PARTICLE"]
+  expect diary(tab, :word) == ["PARTICLES", "PARTICLE"]
   tab.click("Show the best round")
   tab.click("Ride it again")
-  expect diary(tab, 3) == ["PARTICLES"] and tab.count(css(".tag.sold")) == 0
+  expect diary(tab, :word) == ["PARTICLES"] and tab.count(css(".tag.sold")) == 0
 
   // It's the player's own sale that comes back in pencil, and none of the best round's.
   expect playing.planned(tab) == ["1, Great Wobble, S 9p, ACEILPRT, 9p"]

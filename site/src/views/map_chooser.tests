@@ -2,30 +2,23 @@ import random
 import test_tabs { BrowserTab, css, open_tab }
 import time
 import ../playing {
-  diary, heading, is_pencil_on, long_plan, onions, open_map_8, open_with_plan, pencil, planned,
-  ride_to_sageford, spend_night, type_letters,
+  best_sales, choose_map, diary, heading, is_pencil_on, onions, open_map_8, open_with_plan, pencil,
+  planned, ride_home_early, ride_night, ride_nights, spend_night, type_letters,
 }
 import ../rules/almanac
 
 with test_tabs
 
-fn choose(tab: BrowserTab, map: Str) {
-  tab.click(css("#maps"))
-  tab.type("Map, from 1 to 366", map)
-  tab.click("Open")
-}
-
 fn sell_one_and_ride_home(tab: BrowserTab, sale: Str) {
   spend_night(tab, sale, "")
-  tab.click("Ride home early")
-  tab.click("End the round")
+  ride_home_early(tab)
 }
 
 test "each map keeps its own round, and a half-made sale doesn't follow the player" {
   tab = open_map_8()
-  spend_night(tab, "P at Gravy Hill for 4p", "recitals")
+  ride_night(tab, 1)
   tab.click("Sell C at Stockpot for 9p")
-  choose(tab, "2")
+  choose_map(tab, "2")
   expect heading(tab) == "Day 1: leaving Home" and onions(tab) == "MERCHANTS"
   expect tab.address() == "/?map=2"
   tab.click("Map 2")
@@ -36,15 +29,15 @@ test "each map keeps its own round, and a half-made sale doesn't follow the play
 
 test "each map keeps its own plan, and the pencil is off whenever one opens" {
   set_time_limit(120s)
-  tab = open_with_plan(long_plan[..1])
-  choose(tab, "2")
+  tab = open_with_plan(best_sales[..1])
+  choose_map(tab, "2")
   expect planned(tab) == [] and not is_pencil_on(tab)
   tab.click("Map 2")
   expect tab.texts(css("dialog tbody tr > *")) == ["No. 8", "PARTICLES", "Not home yet"]
   tab.click("No. 8")
   expect planned(tab) == ["1, Gravy Hill, P 4p, ACEILRST, 4p"] and not is_pencil_on(tab)
   tab.click("Plan")
-  choose(tab, "8")
+  choose_map(tab, "8")
   expect planned(tab).size == 1 and not is_pencil_on(tab)
 }
 
@@ -62,14 +55,14 @@ test "opening the map that's already open keeps tonight's sale and the letters s
   tab = open_map_8()
   tab.click("Sell P at Gravy Hill for 4p")
   type_letters(tab, "rec")
-  choose(tab, "8")
+  choose_map(tab, "8")
   expect heading(tab) == "Night 1 at Gravy Hill" and onions(tab) == "RECATILS"
 }
 
 test "a number that isn't in the almanac opens nothing" {
   set_time_limit(120s)
   tab = open_map_8()
-  choose(tab, each("", "0", "367", "leek"))
+  choose_map(tab, each("", "0", "367", "leek"))
   expect tab.is_visible("Today’s map") and tab.address() == "/?map=8"
 }
 
@@ -78,7 +71,7 @@ test "without a good link, the page opens the map for the day of the year" {
   tab = open_tab(each("/", "/?map=0", "/?map=367", "/?map=leek"))
   today = "Map {time.date(Clock.now()).day_of_year()}"
   expect tab.is_visible(today)
-  choose(tab, "200")
+  choose_map(tab, "200")
   tab.click("Map 200")
   tab.click("Today’s map")
   expect tab.is_visible(today)
@@ -111,7 +104,7 @@ test "a worse round doesn't replace the player's best" {
   expect tab.is_visible("9p of 55p")
   tab.click("Close")
   tab.click("Ride it again")
-  ride_to_sageford(tab)
+  ride_nights(tab, 1, 7)
   spend_night(tab, "S at Great Wobble for 9p", "")
   tab.click("Ride home")
   tab.click("Next map")
@@ -140,7 +133,7 @@ test "a score that was perfect is set beside today's best, before its map is reo
   expect tab.texts(css("dialog tbody tr > *")) == ["No. 41", "PLASTERED", "47p of 51p"]
   tab.click("No. 41")
   expect heading(tab) == "Home, with one onion for the soup"
-  expect diary(tab, 3).join(" ") == "PLASTERED RELAPSED RELAPSE ASLEEP LAPSE APES ASP AS A"
+  expect diary(tab, :word).join(" ") == "PLASTERED RELAPSED RELAPSE ASLEEP LAPSE APES ASP AS A"
   expect tab.texts(css(".turn dd")) == ["47p", "51p"]
 }
 

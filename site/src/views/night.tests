@@ -36,7 +36,7 @@ test "TARO can be written in the diary" {
   spend_night(tab, "E at Scallion Moor for 6p", "rostra")
   spend_night(tab, "R at Saddlesore for 3p", "roast")
   spend_night(tab, "S at Much Weeping for 1p", "taro")
-  expect diary(tab, 3) == ["CARTHORSE", "CREATORS", "ROASTER", "ROSTRA", "ROAST", "TARO"]
+  expect diary(tab, :word) == ["CARTHORSE", "CREATORS", "ROASTER", "ROSTRA", "ROAST", "TARO"]
 }
 
 test "an onion can be dragged along the handlebars" {
@@ -122,6 +122,6 @@ test "HAMSTER, LACROSSE and STRINGED can be written in the diary" {
   )
   tab = test_tabs.open_tab("/?map={map}")
   for (sale, word) in nights { spend_night(tab, sale, word) }
-  expect diary(tab, 3)[1..] == nights.map(night => night.1.upper_ascii())
-  expect diary(tab, 5).last() == takings
+  expect diary(tab, :word)[1..] == nights.map(night => night.1.upper_ascii())
+  expect diary(tab, :takings).last() == takings
 }

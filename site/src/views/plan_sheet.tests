@@ -1,13 +1,13 @@
 import test_tabs { css }
 import ../playing {
-  diary, heading, is_pencil_on, long_plan, onions, open_map_8, open_with_plan, pencil, planned,
-  spend_night, way_home,
+  best_sales, diary, heading, is_pencil_on, onions, open_map_8, open_with_plan, pencil, planned,
+  ride_night, takings, way_home,
 }
 
 with test_tabs
 
 test "three pencilled stops are listed, and sell nothing" {
-  tab = open_with_plan(long_plan[..3])
+  tab = open_with_plan(best_sales[..3])
   expect tab.texts(css(".tag.open")) == ["E 9p", "R 7p"]
   expect tab.count(css("[data-place='13'] .tag.open")) == 2
   expect tab.texts(css(".arm")) == ["Sizzlewick"]
@@ -20,15 +20,15 @@ test "three pencilled stops are listed, and sell nothing" {
       "3, Peel Green, I 8p, AELRST, 21p",
     ]
     expect way_home(tab) == "Home is 5 roads away." and tab.count(css(".warning")) == 0
-    expect onions(tab) == "PARTICLES" and tab.texts(css(".diary header b")) == ["0p"]
-    expect heading(tab) == "Day 1: leaving Home" and diary(tab, 3) == ["PARTICLES"]
+    expect onions(tab) == "PARTICLES" and takings(tab) == "0p"
+    expect heading(tab) == "Day 1: leaving Home" and diary(tab, :word) == ["PARTICLES"]
     tab.click("Plan")
   }
 }
 
 test "the list goes on from the nights and takings so far" {
   tab = open_map_8()
-  spend_night(tab, "P at Gravy Hill for 4p", "recitals")
+  ride_night(tab, 1)
   expect tab.count(css(".plan")) == 0
   tab.click("Plan")
   expect planned(tab) == [] and way_home(tab) == "Home is 1 road away."
@@ -38,13 +38,13 @@ test "the list goes on from the nights and takings so far" {
 }
 
 test "it warns when the plan has cut off every way home" {
-  tab = open_with_plan(long_plan[..2])
+  tab = open_with_plan(best_sales[..2])
   pencil(tab, ["T at Chive End for 7p", "R at Sizzlewick for 7p", "I at Peel Green for 8p"])
   expect tab.texts(css(".plan .warning")) == ["There’s no way home from there."]
 }
 
 test "it warns when there are too few onions for the way home" {
-  tab = open_with_plan(long_plan[..4])
+  tab = open_with_plan(best_sales[..4])
   pencil(tab, ["E at Spoke Poges for 9p", "T at Scallion Moor for 4p"])
   expect planned(tab).last() == "6, Scallion Moor, T 4p, ALS, 41p"
   expect way_home(tab) == "Home is 3 roads away." and tab.count(css(".warning")) == 0
