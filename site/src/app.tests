@@ -1,8 +1,8 @@
-import test_tabs { BoundingBox, BrowserTab, css }
+import test_tabs { BrowserTab, css }
+import ./looking { expect_in_sight, expect_whole_buttons, expect_whole_diary, is_in_window, tab_to }
 import ./playing {
-  best_sales, expect_back_at_sizzlewick, expect_day_in_sight, expect_whole_diary, heading, onions,
-  open_map_8, pencil, planned, remark, ride_home_with_47p, ride_night, ride_nights,
-  turn_back_button, type_letters,
+  best_sales, expect_back_at_sizzlewick, heading, onions, open_map_8, pencil, planned,
+  ride_home_with_47p, ride_night, ride_nights, turn_back_button, type_letters,
 }
 import ./rules/words
 
@@ -44,18 +44,15 @@ test "it fits a small phone, where a finger can spell" {
   expect onions(tab) == "RECITALS" and not tab.overflows_horizontally(css("html"))
 }
 
-// The remark is inside the window, and the onions that stay at the top don't cover it.
-fn expect_remark_in_sight(tab: BrowserTab, window_height: Int) {
-  box = tab.bounding_box(css(".remark"))
-  expect remark(tab) != "" and not box.overlaps(tab.bounding_box(css(".handlebars")))
-  expect box.y >= 0.0 and box.y + box.height <= F64(window_height)
-}
+// The remark's paragraph is always there, but this only matches when it says something.
+const spoken_remark = ".remark:not(:empty)"
 
 test "on a phone, a price tag that's refused says why where it can be seen" {
   tab = open_phone(375, 553)
+  expect tab.count(css(spoken_remark)) == 0
   tab.scroll_by(css(".turn"), 0.0, 650.0)
   tab.tap(css("[data-place='4'] .tag", text: "E 7p"))
-  expect_remark_in_sight(tab, 553)
+  expect_in_sight(tab, css(spoken_remark), 375, 553)
 }
 
 test "every kind of remark can be seen, however small the window" {
@@ -64,22 +61,18 @@ test "every kind of remark can be seen, however small the window" {
   tab = open_phone(width, height)
   for target in ["Sell E at Sageford for 7p", "Ask the way"] {
     tab.tap(target)
-    expect_remark_in_sight(tab, height)
+    expect_in_sight(tab, css(spoken_remark), width, height)
   }
 
   tab.tap("Sell P at Gravy Hill for 4p")
   tab.tap("Write it in the diary")
   tab.tap("Sell C at Stockpot for 9p")
   type_letters(tab, "z")
-  expect_remark_in_sight(tab, height)
+  expect_in_sight(tab, css(spoken_remark), width, height)
   for target in ["Write it in the diary", "Hint"] {
     tab.tap(target)
-    expect_remark_in_sight(tab, height)
+    expect_in_sight(tab, css(spoken_remark), width, height)
   }
-}
-
-fn is_in_window(box: BoundingBox, width: Int, height: Int) -> Bool {
-  0.0 <= box.x <= F64(width) - box.width and 0.0 <= box.y <= F64(height) - box.height
 }
 
 test "on a phone, the whole map and the plan's last stop stay in sight while pencilling" {
@@ -102,32 +95,10 @@ test "on a phone, the whole map and the plan's last stop stay in sight while pen
   expect planned(tab).size == 6
   expect tab.texts(css(".last-stop p"))
     == ["Night 6: E 8p at Broth Abbas, leaving ALS and 43p.", "Home is 2 roads away."]
-  expect not tab.bounding_box(css(".remark")).overlaps(tab.bounding_box(css(".atlas")))
-  expect is_in_window(tab.bounding_box(css(".remark")), width, height)
+  expect_in_sight(tab, css(spoken_remark), width, height)
   test_tabs.wait(1s)
   tab.tap("Follow the plan")
   expect is_in_window(tab.bounding_box("Write it in the diary"), width, height)
-}
-
-// No button is cut off by its sheet, has words that spill out of it, or laps over another.
-fn expect_whole_buttons(tab: BrowserTab) {
-  expect not tab.overflows_horizontally(css("html, .turn, .turn button, .plan, .plan button"))
-  for sheet in [".turn", ".plan"] {
-    if tab.count(css("{sheet} button")) == 0 { continue }
-    (edge, buttons) = (tab.bounding_box(css(sheet)), tab.bounding_boxes(css("{sheet} button")))
-    for at, box in buttons {
-      expect box.x >= edge.x and box.x + box.width <= edge.x + edge.width
-      expect not buttons[..at].any(other => other.overlaps(box))
-    }
-  }
-}
-
-// It's inside the window, and nothing that stays put as the page scrolls is laid over it.
-fn expect_in_sight(tab: BrowserTab, target: Str, width: Int, height: Int) {
-  covers = tab.bounding_boxes(css(".handlebars, .atlas, .toast"))
-  for box in tab.bounding_boxes(target) {
-    expect is_in_window(box, width, height) and not covers.any(cover => cover.overlaps(box))
-  }
 }
 
 test "in a small, wide window the pencil leaves the signpost whole, and the diary as it was" {
@@ -154,18 +125,6 @@ test "in a small, wide window the pencil leaves the signpost whole, and the diar
   expect planned(tab).last() == "3, Chive End, T 7p, AEILRS, 20p"
 }
 
-// Presses Tab until a button has the focus. Each button on the way has to be in sight.
-fn tab_to(tab: BrowserTab, key: Str, target: Str, width: Int, height: Int) {
-  for _ in 0..30 {
-    if tab.is_focused(target) { return }
-    tab.press(key)
-    focused = css("main button:focus")
-    if tab.count(focused) > 0 { expect_in_sight(tab, focused, width, height) }
-  }
-
-  expect tab.is_focused(target)
-}
-
 // The sizes are the least that's allowed, and those on each side of where the layout changes.
 test "in any window, pencilling leaves every button whole and the focus in sight" {
   set_time_limit(5m)
@@ -188,15 +147,15 @@ test "in any window, pencilling leaves every button whole and the focus in sight
   tab.press_in("Plan", "enter")
   expect_in_sight(tab, "Plan", width, height)
   for sale in best_sales[..5] {
-    tab_to(tab, "tab", "Pencil {sale}", width, height)
+    tab_to(tab, "Pencil {sale}", width, height)
     tab.press("enter")
     expect_whole_buttons(tab)
   }
 
-  tab_to(tab, "tab", "Swap to L at Chive End for 1p", width, height)
+  tab_to(tab, "Swap to L at Chive End for 1p", width, height)
   tab.press("enter")
   expect_in_sight(tab, css(":focus"), width, height)
-  tab_to(tab, "shift+tab", "Plan", width, height)
+  tab_to(tab, "Plan", width, height, key: "shift+tab")
 }
 
 test "the new day comes into sight after turning back, with the pencil on or off" {
@@ -209,7 +168,7 @@ test "the new day comes into sight after turning back, with the pencil on or off
     if night == 5 { tab.click("Plan") }
     tab.tap(turn_back_button(night))
     expect heading(tab).starts_with("Day {night + 1}:")
-    expect_day_in_sight(tab, height)
+    expect_in_sight(tab, css(".turn h2"), width, height)
   }
 }
 

@@ -1,8 +1,9 @@
 import test_tabs { BrowserTab, css }
+import ./looking { expect_in_sight, expect_whole_diary, tab_to }
 import ./playing {
-  best_sales, diary, expect_back_at_sizzlewick, expect_day_in_sight, expect_whole_diary, heading,
-  is_pencil_on, onions, open_map_8, open_with_plan, pencil, planned, remark, ride_home_with_47p,
-  ride_night, ride_nights, spend_night, turn_back_button, type_letters,
+  best_sales, diary, expect_back_at_sizzlewick, heading, is_pencil_on, onions, open_map_8,
+  open_with_plan, pencil, planned, remark, ride_home_with_47p, ride_night, ride_nights, spend_night,
+  turn_back_button, type_letters,
 }
 
 with test_tabs
@@ -112,18 +113,9 @@ test "a held Ctrl+Z rubs out just one stop" {
   expect planned(tab).size == 2
 }
 
-// Goes round the page with Tab until a button has the focus.
-fn reach(tab: BrowserTab, label: Str) {
-  for _ in 0..60 {
-    if tab.is_focused(label) { return }
-    tab.press("tab")
-  }
-
-  panic("Tab never reaches {label}")
-}
-
+// The window is the size that a test's tab opens at.
 fn press_by_keys(tab: BrowserTab, label: Str) {
-  reach(tab, label)
+  tab_to(tab, label, 1280, 800)
   tab.press("enter")
 }
 
@@ -149,7 +141,7 @@ test "a key that's held on a night's button turns back once, and shows the new d
   tab.resize(320, 568)
   ride_home_with_47p(tab)
   expect_whole_diary(tab)
-  reach(tab, turn_back_button(4))
+  tab_to(tab, turn_back_button(4), 320, 568)
   tab.key_down(key)
   for _ in 0..20 {
     test_tabs.wait(100ms)
@@ -158,7 +150,7 @@ test "a key that's held on a night's button turns back once, and shows the new d
 
   tab.key_up(key)
   expect_back_at_sizzlewick(tab)
-  expect_day_in_sight(tab, 568)
+  expect_in_sight(tab, css(".turn h2"), 320, 568)
   expect tab.is_focused(css(".turn h2"))
   tab.press("tab")
   expect tab.is_focused("Plan")

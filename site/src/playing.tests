@@ -126,22 +126,3 @@ pub fn expect_back_at_sizzlewick(tab: BrowserTab) {
     "7, Sageford, S 2p, AT, 43p", "8, Great Wobble, T 4p, A, 47p",
   ]
 }
-
-// A finished round's diary has nothing cut off or to scroll to, and no button laps over the next.
-pub fn expect_whole_diary(tab: BrowserTab) {
-  expect not tab.overflows_horizontally(css("html, .diary, .diary :has(> table), .diary td"))
-  sheet = tab.bounding_box(css(".diary"))
-  buttons = tab.bounding_boxes(css(".diary tbody button"))
-  expect buttons.size == 9
-  for at, box in buttons {
-    expect box.x + box.width <= sheet.x + sheet.width and box.width >= 24.0 and box.height >= 24.0
-    expect at == 0 or not box.overlaps(buttons[at - 1])
-  }
-}
-
-// The day's heading is inside the window, and neither the onions nor the map is laid over it.
-pub fn expect_day_in_sight(tab: BrowserTab, window_height: Int) {
-  box = tab.bounding_box(css(".turn h2"))
-  expect box.y >= 0.0 and box.y + box.height <= F64(window_height)
-  for cover in tab.bounding_boxes(css(".handlebars, .atlas")) { expect not box.overlaps(cover) }
-}

@@ -1,9 +1,5 @@
 import test_tabs { BrowserTab, css, open_tab }
-import ./playing {
-  best_sales, choose_map, diary, expect_back_at_sizzlewick, heading, is_pencil_on, is_warned,
-  onions, open_map_8, open_with_plan, pencil, planned, remark, ride_home_early, ride_home_with_47p,
-  ride_night, ride_nights, sale_label, spend_night, turn_back_button, type_letters,
-}
+import ./playing { best_sales, choose_map, diary, expect_back_at_sizzlewick, heading, is_pencil_on, is_warned, onions, open_map_8, open_with_plan, pencil, planned, remark, ride_home_early, ride_home_with_47p, ride_night, ride_nights, sale_label, spend_night, turn_back_button, type_letters }
 import ./rules/almanac
 
 with test_tabs

@@ -1,8 +1,5 @@
 import test_tabs { css }
-import ../playing {
-  best_sales, best_words, diary, heading, is_pencil_on, onions, open_map_8, open_with_plan, pencil,
-  planned, remark, spend_night, type_letters, way_home,
-}
+import ../playing { best_sales, best_words, diary, heading, is_pencil_on, onions, open_map_8, open_with_plan, pencil, planned, remark, spend_night, type_letters, way_home }
 
 with test_tabs
 

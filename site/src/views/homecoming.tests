@@ -1,7 +1,5 @@
 import test_tabs { css, open_tab }
-import ../playing {
-  diary, heading, onions, open_map_8, prompt, ride_home_early, ride_nights, spend_night,
-}
+import ../playing { diary, heading, onions, open_map_8, prompt, ride_home_early, ride_nights, spend_night }
 
 with test_tabs
 

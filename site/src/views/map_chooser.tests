@@ -1,10 +1,7 @@
 import random
 import test_tabs { BrowserTab, css, open_tab }
 import time
-import ../playing {
-  best_sales, choose_map, diary, heading, is_pencil_on, onions, open_map_8, open_with_plan, pencil,
-  planned, ride_home_early, ride_night, ride_nights, spend_night, type_letters,
-}
+import ../playing { best_sales, choose_map, diary, heading, is_pencil_on, onions, open_map_8, open_with_plan, pencil, planned, ride_home_early, ride_night, ride_nights, spend_night, type_letters }
 import ../rules/almanac
 
 with test_tabs

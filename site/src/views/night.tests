@@ -1,7 +1,5 @@
 import test_tabs { BrowserTab, css }
-import ../playing {
-  diary, heading, onions, open_map_8, prompt, remark, sale_label, spend_night, type_letters,
-}
+import ../playing { diary, heading, onions, open_map_8, prompt, remark, sale_label, spend_night, type_letters }
 import ../rules/almanac
 
 with test_tabs
