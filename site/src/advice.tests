@@ -1,5 +1,5 @@
 import test_tabs
-import ./playing { onions, open_map_8, remark, spend_night, type_letters }
+import ./playing { open_map_8, remark, spend_night }
 import ./rules/county { County }
 import ./rules/samples { small_county, stop }
 
@@ -18,16 +18,4 @@ test "asking the way gives the next sale from where the seller is" with test_tab
   spend_night(tab, "P at Gravy Hill for 4p", "articles")
   tab.click("Ask the way")
   expect remark(tab) == "For the most money from here, sell C at Stockpot."
-}
-
-test "each hint at night gives one more letter, whatever was typed between" with test_tabs {
-  tab = open_map_8()
-  spend_night(tab, "P at Gravy Hill for 4p", "articles")
-  tab.click("Sell C at Stockpot for 9p")
-  tab.click("Hint")
-  type_letters(tab, "it")
-  tab.click("Hint")
-  expect remark(tab) == "One word begins with RE." and onions(tab).starts_with("RE")
-  for _ in 0..7 { tab.click("Hint") }
-  expect remark(tab) == "One word is REALIST." and onions(tab) == "REALIST"
 }

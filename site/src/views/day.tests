@@ -1,5 +1,8 @@
 import test_tabs { css }
-import ../playing { best_sales, best_words, diary, heading, is_pencil_on, onions, open_map_8, open_with_plan, pencil, planned, remark, spend_night, type_letters, way_home }
+import ../playing {
+  best_sales, best_words, diary, heading, is_pencil_on, onions, open_map_8, open_with_plan, pencil,
+  planned, remark, spend_night, type_letters, way_home,
+}
 
 with test_tabs
 
@@ -112,6 +115,23 @@ test "asking the way ignores the plan" {
   tab = open_with_plan(["S at Great Wobble for 9p"])
   tab.click("Ask the way")
   expect remark(tab) == "For the most money from here, sell P at Gravy Hill."
+}
+
+test "a seller with no sale and no road home is stranded" {
+  tab = open_map_8()
+  spend_night(tab, "P at Gravy Hill for 4p", "articles")
+  spend_night(tab, "C at Stockpot for 9p", "realist")
+  spend_night(tab, "T at Chive End for 7p", "serial")
+  spend_night(tab, "L at Broth Abbas for 4p", "raise")
+  spend_night(tab, "I at Sageford for 1p", "ears")
+  expect tab.is_visible("Ride home early")
+  spend_night(tab, "R at Freewheel for 8p", "sea")
+  spend_night(tab, "E at Bulbridge for 3p", "as")
+  expect heading(tab) == "Stranded at Bulbridge"
+  expect not tab.is_visible("Ride home early") and tab.count(css(".tag.open")) == 0
+  tab.click(css(".village.home"))
+  tab.click("Start again")
+  expect onions(tab) == "PARTICLES"
 }
 
 test "a stranded seller can still pencil, and starting again keeps the whole route" {

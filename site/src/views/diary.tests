@@ -1,11 +1,7 @@
 import json
 import test_tabs { BrowserTab, css }
 import ../looking { expect_whole_diary }
-import ../playing {
-  diary, expect_back_at_sizzlewick, heading, is_pencil_on, nights_with_button, onions, open_map_8,
-  pencil, planned, ride_home_early, ride_home_with_47p, ride_night, ride_nights, spend_night,
-  takings, turn_back_button, type_letters,
-}
+import ../playing { diary, expect_back_at_sizzlewick, heading, is_pencil_on, nights_with_button, onions, open_map_8, pencil, planned, ride_home_early, ride_home_with_47p, ride_night, ride_nights, spend_night, takings, turn_back_button, type_letters }
 import ../rules/almanac
 import ../rules/progress { Progress }
 

@@ -1,5 +1,7 @@
 import test_tabs { css, open_tab }
-import ../playing { diary, heading, onions, open_map_8, prompt, ride_home_early, ride_nights, spend_night }
+import ../playing {
+  diary, heading, onions, open_map_8, prompt, ride_home_early, ride_nights, spend_night,
+}
 
 with test_tabs
 
@@ -93,23 +95,6 @@ test "the best round is shown on request, and is put away for another try" {
 
   // It's the player's own sale that comes back in pencil, and none of the best round's.
   expect playing.planned(tab) == ["1, Great Wobble, S 9p, ACEILPRT, 9p"]
-}
-
-test "a seller with no sale and no road home is stranded" {
-  tab = open_map_8()
-  spend_night(tab, "P at Gravy Hill for 4p", "articles")
-  spend_night(tab, "C at Stockpot for 9p", "realist")
-  spend_night(tab, "T at Chive End for 7p", "serial")
-  spend_night(tab, "L at Broth Abbas for 4p", "raise")
-  spend_night(tab, "I at Sageford for 1p", "ears")
-  expect tab.is_visible("Ride home early")
-  spend_night(tab, "R at Freewheel for 8p", "sea")
-  spend_night(tab, "E at Bulbridge for 3p", "as")
-  expect heading(tab) == "Stranded at Bulbridge"
-  expect not tab.is_visible("Ride home early") and tab.count(css(".tag.open")) == 0
-  tab.click(css(".village.home"))
-  tab.click("Start again")
-  expect onions(tab) == "PARTICLES"
 }
 
 expect verdict(5) == "You know your onions. The best round takes just 5p more."

@@ -1,5 +1,7 @@
 import test_tabs { BrowserTab, css }
-import ../playing { diary, heading, onions, open_map_8, prompt, remark, sale_label, spend_night, type_letters }
+import ../playing {
+  diary, heading, onions, open_map_8, prompt, remark, sale_label, spend_night, type_letters,
+}
 import ../rules/almanac
 
 with test_tabs
@@ -122,4 +124,16 @@ test "HAMSTER, LACROSSE and STRINGED can be written in the diary" {
   for (sale, word) in nights { spend_night(tab, sale, word) }
   expect diary(tab, :word)[1..] == nights.map(night => night.1.upper_ascii())
   expect diary(tab, :takings).last() == takings
+}
+
+test "each hint at night gives one more letter, whatever was typed between" {
+  tab = open_map_8()
+  spend_night(tab, "P at Gravy Hill for 4p", "articles")
+  tab.click("Sell C at Stockpot for 9p")
+  tab.click("Hint")
+  type_letters(tab, "it")
+  tab.click("Hint")
+  expect remark(tab) == "One word begins with RE." and onions(tab).starts_with("RE")
+  for _ in 0..7 { tab.click("Hint") }
+  expect remark(tab) == "One word is REALIST." and onions(tab) == "REALIST"
 }
