@@ -1,6 +1,9 @@
 import test_tabs { BrowserTab, css }
 import ./looking { expect_in_sight, expect_whole_buttons, expect_whole_diary, is_in_window, tab_to }
-import ./playing { best_sales, expect_back_at_sizzlewick, heading, onions, open_map_8, pencil, planned, ride_home_with_47p, ride_night, ride_nights, turn_back_button, type_letters }
+import ./playing {
+  best_sales, expect_back_at_sizzlewick, heading, onions, open_map_8, pencil, planned,
+  ride_home_with_47p, ride_night, ride_nights, turn_back_button, type_letters,
+}
 import ./rules/words
 
 with test_tabs

@@ -1,8 +1,9 @@
 // What happens when the browser's storage is full.
 import test_tabs { BrowserTab, css, open_tab }
 import ./playing {
-  best_sales, choose_map, diary, heading, is_warned, onions, open_map_8, open_with_plan, pencil,
-  planned, remark, ride_home_early, ride_night, ride_nights, spend_night, type_letters,
+  best_sales, best_under_maps, choose_map, diary, heading, is_warned, onions, open_map_8,
+  open_with_plan, pencil, planned, remark, ride_home_early, ride_night, ride_nights, spend_night,
+  takings, type_letters,
 }
 
 with test_tabs
@@ -53,6 +54,29 @@ test "a dismissed warning comes back after each move or stroke that isn't saved"
   expect not is_warned(tab)
   tab.reload()
   expect heading(tab) == "Day 4: leaving Peel Green" and diary(tab, :takings).last() == "21p"
+}
+
+test "turning back and riding home are warned of too, but showing the best round isn't a move" {
+  set_time_limit(120s)
+  tab = open_map_8()
+  ride_night(tab, 1)
+  tab.set_storage_full(true)
+  ride_night(tab, 2)
+  expect is_warned(tab)
+  tab.press("ctrl+z")
+  expect heading(tab) == "Day 2: leaving Gravy Hill"
+  expect planned(tab) == ["2, Stockpot, C 9p, AEILRST, 13p"]
+  dismiss_warning(tab)
+  ride_home_early(tab)
+  dismiss_warning(tab)
+  tab.click("Show the best round")
+  expect not is_warned(tab)
+  tab.set_storage_full(false)
+  tab.click("Ride it again")
+  tab.reload()
+  expect heading(tab) == "Day 1: leaving Home"
+  expect planned(tab) == ["1, Gravy Hill, P 4p, ACEILRST, 4p"]
+  expect best_under_maps(tab) == "4p of 55p"
 }
 
 // Everything is saved once there's room.
@@ -163,6 +187,37 @@ test "pencilling doesn't cost any tab the nights that it couldn't save" {
 
   // The plan that was saved stands, and nothing of it is ahead of a seller who's at Stockpot.
   expect planned(other) == ["2, Peel Green, I 8p, ACELRST, 12p"] and planned(riding) == []
+}
+
+test "unsaved nights outlast another tab's stroke, and are saved with the next move" {
+  set_time_limit(120s)
+  (riding, other) = (open_map_8(), open_map_8())
+  miss_saving_night_2(riding)
+  other.click("Plan")
+  pencil(other, ["I at Peel Green for 8p"])
+  expect heading(riding) == "Day 3: leaving Stockpot"
+  expect heading(other) == "Day 2: leaving Gravy Hill"
+  ride_night(riding, 3)
+  expect remark(other) == "This round has moved on in another tab." and not is_warned(riding)
+  for _ in 0..2 {
+    for tab in [riding, other] {
+      expect heading(tab) == "Day 4: leaving Peel Green"
+      expect takings(tab) == "21p" and planned(tab) == []
+    }
+
+    riding.reload()
+  }
+}
+
+test "another tab follows the unsaved nights that a stroke saves" {
+  set_time_limit(120s)
+  (riding, other) = (open_map_8(), open_map_8())
+  miss_saving_night_2(riding)
+  riding.click("Plan")
+  pencil(riding, ["I at Peel Green for 8p"])
+  expect heading(other) == "Day 3: leaving Stockpot" and takings(other) == "13p"
+  expect remark(other) == "This round has moved on in another tab." and not is_warned(riding)
+  for tab in [riding, other] { expect planned(tab) == ["3, Peel Green, I 8p, AELRST, 21p"] }
 }
 
 test "a move on the next map saves the last one's round, unless another tab has saved there" {

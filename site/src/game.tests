@@ -2,7 +2,10 @@
 import json
 import random { Rng }
 import test_tabs { BrowserTab, css, open_tab }
-import ./playing { diary, is_warned, nights_with_button, onions, pencil, planned, sale_label, turn_back_button, type_letters, way_home }
+import ./playing {
+  diary, is_warned, nights_with_button, onions, pencil, planned, sale_label, turn_back_button,
+  type_letters, way_home,
+}
 import ./rules/county { County }
 import ./rules/progress { Progress }
 import ./rules/routes { Route }

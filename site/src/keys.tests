@@ -1,6 +1,10 @@
 import test_tabs { BrowserTab, css }
 import ./looking { expect_in_sight, expect_whole_diary, tab_to }
-import ./playing { best_sales, diary, expect_back_at_sizzlewick, heading, is_pencil_on, onions, open_map_8, open_with_plan, pencil, planned, remark, ride_home_with_47p, ride_night, ride_nights, spend_night, turn_back_button, type_letters }
+import ./playing {
+  best_sales, diary, expect_back_at_sizzlewick, heading, is_pencil_on, onions, open_map_8,
+  open_with_plan, pencil, planned, remark, ride_home_with_47p, ride_night, ride_nights, spend_night,
+  turn_back_button, type_letters,
+}
 
 with test_tabs
 

@@ -166,3 +166,16 @@ test "a tab that has missed a stroke can't write over it, by pencilling or by ri
     expect planned(tab) == ["2, Stockpot, C 9p, AEILRST, 13p"]
   }
 }
+
+test "a tab that repeats the very move or stroke that it missed has lost nothing, and isn't told" {
+  tab = open_with_plan(best_sales[..1])
+  tab.store(:local, "onion-plans", two_stops, is_heard: false)
+  pencil(tab, best_sales[1..2])
+  expect planned(tab).size == 2 and remark(tab) == ""
+  tab.click("Plan")
+  spend_night(tab, "P at Gravy Hill for 4p", "articles")
+  spend_night(tab, "C at Stockpot for 9p", "realist")
+  tab.store(:local, "onion-rounds", first_version, is_heard: false)
+  ride_home_early(tab)
+  expect heading(tab) == "Home early, with 7 onions" and remark(tab) == ""
+}

@@ -45,6 +45,14 @@ pub fn choose_map(tab: BrowserTab, map: Str) {
   tab.click("Open")
 }
 
+// What "Maps" says of map 8, when no other has been played.
+pub fn best_under_maps(tab: BrowserTab) -> Text {
+  tab.click("Map 8")
+  best = tab.texts(css("dialog tbody tr > :last-child")).join("")
+  tab.click("Close")
+  best
+}
+
 // The diary's columns, from left to right.
 pub type DiaryColumn = night | place | word | sold | takings
 

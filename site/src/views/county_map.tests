@@ -1,6 +1,9 @@
 import json
 import test_tabs { BoundingBox, BrowserTab, css, open_tab }
-import ../playing { best_sales, heading, open_map_8, open_with_plan, pencil, planned, ride_home_early, ride_night, spend_night }
+import ../playing {
+  best_sales, heading, open_map_8, open_with_plan, pencil, planned, ride_home_early, ride_night,
+  spend_night,
+}
 import ../rules/almanac { MapNumber, map_count }
 import ../rules/county { County }
 import ../rules/progress { Progress }

@@ -1,7 +1,7 @@
-import test_tabs { css }
+import test_tabs { BrowserTab, css }
 import ../playing {
   best_sales, best_words, diary, heading, is_pencil_on, onions, open_map_8, open_with_plan, pencil,
-  planned, remark, spend_night, type_letters, way_home,
+  planned, remark, spend_night, takings, type_letters, way_home,
 }
 
 with test_tabs
@@ -132,6 +132,54 @@ test "a seller with no sale and no road home is stranded" {
   tab.click(css(".village.home"))
   tab.click("Start again")
   expect onions(tab) == "PARTICLES"
+}
+
+fn buttons(tab: BrowserTab) -> List<Text> { tab.texts(css(".turn button")) }
+
+test "with no sale left but a road home, the seller isn't stranded" {
+  tab = open_map_8()
+  spend_night(tab, "T at Great Wobble for 4p", "replicas")
+  spend_night(tab, "R at Freewheel for 8p", "special")
+  tab.click("Sell S at Sageford for 2p")
+  expect playing.prompt(tab)
+    == "The S fetched 2p. The rest make 1 word. Type, tap or drag them into order."
+  type_letters(tab, "plaice")
+  tab.press("enter")
+  expect heading(tab) == "Day 4: leaving Sageford"
+  expect playing.prompt(tab) == "No sale down the road would leave a word."
+  expect buttons(tab) == ["Plan", "Ride home early", "Turn back a day"]
+}
+
+test "a stranded seller is told why, and can only plan, turn back or start again" {
+  tab = open_map_8()
+  spend_night(tab, "P at Great Wobble for 8p", "articles")
+  spend_night(tab, "S at Sageford for 2p", "article")
+  spend_night(tab, "E at Freewheel for 8p", "citral")
+  expect heading(tab) == "Stranded at Freewheel"
+  expect playing.prompt(tab) == "No sale down the road would leave a word, and home is too far."
+  expect buttons(tab) == ["Plan", "Turn back a day", "Start again"]
+}
+
+test "a seller with one onion and no road home is stranded, and has nothing to pencil" {
+  set_time_limit(120s)
+  tab = open_map_8()
+  spend_night(tab, "P at Great Wobble for 8p", "articles")
+  spend_night(tab, "I at Freewheel for 2p", "scarlet")
+  spend_night(tab, "S at Sageford for 2p", "claret")
+  spend_night(tab, "R at Upper Crust for 7p", "cleat")
+  spend_night(tab, "T at Scallion Moor for 4p", "lace")
+  spend_night(tab, "E at Spoke Poges for 9p", "lac")
+  spend_night(tab, "C at Broth Abbas for 7p", "la")
+  tab.click("Sell L at Chive End for 1p")
+  expect playing.prompt(tab) == "The L fetched 1p. The last onion is a word by itself."
+  tab.click("Write it in the diary")
+  expect heading(tab) == "Stranded at Chive End" and takings(tab) == "40p"
+  expect playing.prompt(tab)
+    == "The last onion is for the soup, but no road from here leads straight home."
+  tab.click("Plan")
+  expect playing.prompt(tab) == "Nothing can be pencilled after Chive End."
+  expect tab.texts(css(".plan p"))
+    == ["Nothing is pencilled yet.", "Home is 2 roads away, with too few onions to get there."]
 }
 
 test "a stranded seller can still pencil, and starting again keeps the whole route" {

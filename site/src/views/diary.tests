@@ -1,7 +1,11 @@
 import json
 import test_tabs { BrowserTab, css }
 import ../looking { expect_whole_diary }
-import ../playing { diary, expect_back_at_sizzlewick, heading, is_pencil_on, nights_with_button, onions, open_map_8, pencil, planned, ride_home_early, ride_home_with_47p, ride_night, ride_nights, spend_night, takings, turn_back_button, type_letters }
+import ../playing {
+  best_under_maps, diary, expect_back_at_sizzlewick, heading, is_pencil_on, nights_with_button,
+  onions, open_map_8, pencil, planned, ride_home_early, ride_home_with_47p, ride_night, ride_nights,
+  spend_night, takings, turn_back_button, type_letters,
+}
 import ../rules/almanac
 import ../rules/progress { Progress }
 
@@ -21,13 +25,6 @@ test "the diary has each night's word and a running total, and forgets a day tha
   tab.click("Turn back a day")
   expect diary(tab, :word) == ["PARTICLES", "RECITALS"]
   expect takings(tab) == "4p"
-}
-
-fn best_under_maps(tab: BrowserTab) -> Text {
-  tab.click("Map 8")
-  best = tab.texts(css("dialog tbody tr > :last-child")).join("")
-  tab.click("Close")
-  best
 }
 
 test "a round that's home turns back to a night, with its later sales in pencil" {

@@ -1,6 +1,7 @@
 import test_tabs { css, open_tab }
 import ../playing {
-  diary, heading, onions, open_map_8, prompt, ride_home_early, ride_nights, spend_night,
+  best_under_maps, diary, heading, onions, open_map_8, prompt, ride_home_early, ride_nights,
+  spend_night, takings, turn_back_button,
 }
 
 with test_tabs
@@ -77,6 +78,29 @@ test "riding home early asks first, and then ends the round" {
   expect tab.count(css(".turn dl > :first-child rect")) == 9
   expect prompt(tab) == "No need for tears, but there’s another 46p to be had."
   expect tab.count(css(".tag.open")) == 0
+}
+
+test "5p short of the best is praised, and 6p short is consoled" {
+  set_time_limit(120s)
+  tab = open_map_8()
+  spend_night(tab, "C at Stockpot for 9p", "pilaster")
+  spend_night(tab, "I at Peel Green for 8p", "plaster")
+  spend_night(tab, "R at Sizzlewick for 7p", "staple")
+  spend_night(tab, "T at Chive End for 7p", "lapse")
+  spend_night(tab, "L at Broth Abbas for 4p", "peas")
+  spend_night(tab, "E at Sageford for 7p", "spa")
+  spend_night(tab, "P at Great Wobble for 8p", "as")
+  ride_home_early(tab)
+  expect heading(tab) == "Home early, with 2 onions" and takings(tab) == "50p"
+  expect prompt(tab) == "You know your onions. The best round takes just 5p more."
+  tab.click(turn_back_button(4))
+  spend_night(tab, "E at Broth Abbas for 8p", "slap")
+  spend_night(tab, "S at Sageford for 2p", "lap")
+  spend_night(tab, "P at Great Wobble for 8p", "la")
+  ride_home_early(tab)
+  expect takings(tab) == "49p"
+  expect prompt(tab) == "No need for tears, but there’s another 6p to be had."
+  expect best_under_maps(tab) == "50p of 55p"
 }
 
 test "the best round is shown on request, and is put away for another try" {

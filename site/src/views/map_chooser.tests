@@ -1,7 +1,10 @@
 import random
 import test_tabs { BrowserTab, css, open_tab }
 import time
-import ../playing { best_sales, choose_map, diary, heading, is_pencil_on, onions, open_map_8, open_with_plan, pencil, planned, ride_home_early, ride_night, ride_nights, spend_night, type_letters }
+import ../playing {
+  best_sales, choose_map, diary, heading, is_pencil_on, onions, open_map_8, open_with_plan, pencil,
+  planned, ride_home_early, ride_night, ride_nights, spend_night, type_letters,
+}
 import ../rules/almanac
 
 with test_tabs
@@ -46,6 +49,29 @@ test "a map with a plan and a score is listed once, with its score" {
   pencil(tab, ["E at Sageford for 7p"])
   tab.click("Map 8")
   expect tab.texts(css("dialog tbody tr > *")) == ["No. 8", "PARTICLES", "9p of 55p"]
+}
+
+fn listed_maps(tab: BrowserTab) -> List<Text> {
+  tab.click(css("#maps"))
+  listed = tab.texts(css("dialog tbody tr > :first-child"))
+  tab.click("Close")
+  listed
+}
+
+test "maps with only a plan are listed first, and then the others, from the last to be ridden" {
+  set_time_limit(120s)
+  tab = open_map_8()
+  ride_night(tab, 1)
+  choose_map(tab, "12")
+  tab.click("Plan")
+  pencil(tab, ["E at Broth Abbas for 9p"])
+  choose_map(tab, "1")
+  spend_night(tab, "G at Leek St Mary for 8p", "detrains")
+  expect listed_maps(tab) == ["No. 12", "No. 1", "No. 8"]
+  choose_map(tab, "8")
+  ride_night(tab, 2)
+  tab.reload()
+  expect listed_maps(tab) == ["No. 12", "No. 8", "No. 1"]
 }
 
 test "opening the map that's already open keeps tonight's sale and the letters so far" {

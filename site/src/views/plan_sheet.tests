@@ -1,5 +1,8 @@
 import test_tabs { css }
-import ../playing { best_sales, diary, heading, is_pencil_on, onions, open_map_8, open_with_plan, pencil, planned, ride_night, takings, way_home }
+import ../playing {
+  best_sales, diary, heading, is_pencil_on, onions, open_map_8, open_with_plan, pencil, planned,
+  ride_night, takings, way_home,
+}
 
 with test_tabs
 
