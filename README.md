@@ -152,7 +152,7 @@ word may raise them. In site/src/rules:
 | Riding home ends the round just when there's a road home and no word is waiting to be written, and changes nothing else. Turning back a day takes away just the last night and its money, and does nothing once the round is home. | round, play | Asking before an early ride home is only tested. |
 | By day you can turn back to any earlier night, and at home to any night, unless the best round is showing. That leaves exactly your round up to that night, open again. Once it's saved, the plan has every later sale and then all that it had before, and your best takings are no lower on any map. | round, play, routes, progress | That the pencil stays as it was, and that "Maps" shows the saved score, are only tested. |
 | The onions hung at night are the last word less exactly the letter sold. Picking them, moving them or taking a hint never drops or changes the sale. The night can be written down just when they spell a word, and goes in the diary with that sale and that word. | hanging, play | Where a picked or dragged onion lands, and what a hint says, are only tested. |
-| No round brings home more than the best possible takings, with the same map and word book. The best round is itself one that the game accepts. If a complete round of everyday words takes as much, the best round is complete too, and an everyday word can be spelled on each of its nights. | planner | That every map has such a round is only tested. So are the everyday word being the one shown, the best takings under "Maps" and what "Ask the way" says. |
+| No round brings home more than the best possible takings, with the same map and word book. The best round is itself one that the game accepts. If a complete round of everyday words takes as much, the best round is complete too, and an everyday word can be spelled on each of its nights. | solver | That every map has such a round is only tested. So are the everyday word being the one shown, the best takings under "Maps" and what "Ask the way" says. |
 | Your round is always compared with the best round on the same map, so you never beat it. "Show the best round" can't be on before you're home. | play | That the page opens the map that you asked for is only tested. |
 | A move is saved just when it was made from the saved round, or the map has none. So a tab that has missed another's move can't write over it. A saved round comes back with the same stops, still home or still out. Whatever was saved, the round that comes back keeps the rules. | progress | That a map opens at its saved round, and that tabs follow each other, are only tested. A sale isn't saved until its word is written down. |
 | Saving a round leaves every other map's round and score alone. Your score on a map is replaced just when a saved round brings home more. | progress | A saved score is trusted, and isn't played through again. |
@@ -225,7 +225,7 @@ read, and a build stops if one can't.
 
 | In site/src | |
 |-|-|
-| rules/ | The word book, a round, the maps, the planner of the best round, the reckoner of every map's best, the player's plan and its way home, the game in play, what's saved and what's still to be, with no vars or views |
+| rules/ | The word book, a round, the maps, the solver of the best round, the reckoner of every map's best, the player's plan and its way home, the game in play, what's saved and what's still to be, with no vars or views |
 | game.stet, saving.stet, keys.stet | The page's state, and what the player can do to it |
 | views/ | The map, the seller, the day, the night, the plan, the diary and the dialogs |
 

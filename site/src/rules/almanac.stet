@@ -1,7 +1,7 @@
 // The almanac has a map for each day of the year. The maps are fixed for good, and the best round
 // on each is worked out with today's word book.
 import ./county { County, Offer, Pence, Place }
-import ./planner
+import ./solver
 import ./round { Round }
 import ./words
 
@@ -11,7 +11,7 @@ pub type MapNumber = Int where 1 <= it <= map_count, "There’s no map with that
 
 // A map, which is `best.county`, can only be handed to the page along with its best round.
 pub type Puzzle { pub readonly number: MapNumber, pub readonly best: Round }
-  claim planner.is_unbeatable(@best) and planner.is_everyday_if_it_can_be(@best)
+  claim solver.is_unbeatable(@best) and solver.is_everyday_if_it_can_be(@best)
   claim identical(@best.county, county_of(@number))
   claim words.is_lower_case(@best.county.starting_word.bytes)
 
@@ -62,6 +62,6 @@ pub fn next_map(number: MapNumber) -> MapNumber { number % map_count + 1 }
 pub fn puzzle(number: MapNumber) -> Puzzle {
   claim result.number == number
 
-  best = planner.best_round(county_of(number)) else panic("every map has a way home")
+  best = solver.best_round(county_of(number)) else panic("every map has a way home")
   Puzzle { number, best }
 }

@@ -2,7 +2,7 @@ import codec
 import sha256
 import ./county { home }
 
-// A plain model of the game, which shares only the word book with the rules and the planner. It
+// A plain model of the game, which shares only the word book with the rules and the solver. It
 // lists the takings and the onions left for every way of getting home.
 fn endings(county: County, route: [Int], letters: [u8], takings: Int) -> List<(Int, Int)> {
   var found = List<(Int, Int)>()

@@ -1,7 +1,7 @@
 // A ready reckoner of every map's best takings, for the list of maps. It's worked out from the maps
 // and the word book whenever the page is built, so it can't fall behind the book.
 //
-// The planner takes seconds over all the maps, which is too long both for the page and for a
+// The solver takes seconds over all the maps, which is too long both for the page and for a
 // constant. So this has a quicker search, and a test compares the two on every map.
 import ./almanac { MapNumber, map_count }
 import ./county { County, home, top_price }

@@ -25,7 +25,7 @@ pub fn can_spell(letters: [u8]) -> Bool { all_words.has(letters) }
 pub fn can_spell_everyday_word(letters: [u8]) -> Bool { everyday_words.has(letters) }
 
 pub fn is_word(word: Str) -> Bool {
-  // The planner only asks whether letters can spell something, so it never overlooks a word.
+  // The solver only asks whether letters can spell something, so it never overlooks a word.
   claim if result { can_spell(letters_of(word)) }
 
   // Every night leaves an onion, as the pencil does, so any ridden sale can go back into pencil.

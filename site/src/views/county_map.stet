@@ -6,9 +6,9 @@ import ./geography { point_of, road_path }
 import ./scenery { Bicycle, Countryside, Farmhouse, Skyline }
 
 pub view CountyMap() {
-  live route = route_of(game.sales, game.round.is_home)
+  live ridden = places_ridden(game.sales, game.round.is_home)
   live planned = [game.position.place] + game.plan.sales().map(sale => sale.village)
-  live seller = point_of(game.number, @route.last() else home)
+  live seller = point_of(game.number, @ridden.last() else home)
 
   <svg
     class="map"
@@ -19,8 +19,8 @@ pub view CountyMap() {
   >
     <Countryside map={game.number}/>
     <Roads/>
-    <g class="ridden"><Route places={@route}/></g>
-    <g class="dashed"><Route places={@planned}/></g>
+    <g class="ridden"><Trail places={@ridden}/></g>
+    <g class="dashed"><Trail places={@planned}/></g>
     // A player who traces a plan back to Home doesn't mean to end the round.
     <g
       role="presentation"
@@ -36,21 +36,22 @@ pub view CountyMap() {
 }
 
 view Roads() {
-  for from, place in game.county.places key from {
-    for to in place.roads if from < to {
+  for from in 0..game.county.places.size {
+    for to in game.county.roads_from(from) if from < to {
       <path class="verge" d={road_path(game.number, from, to)}/>
       <path class="road" d={road_path(game.number, from, to)}/>
     }
   }
 }
 
-fn route_of(sales: [Sale], is_home: Bool) -> List<Int> {
+fn places_ridden(sales: [Sale], is_home: Bool) -> List<Int> {
   var places = [home] + sales.map(sale => sale.village)
   if is_home { places.push(home) }
   places
 }
 
-view Route(places: [Int]) {
+// A line along the roads that join these places.
+view Trail(places: [Int]) {
   for leg in 1..places.size {
     <path d={road_path(game.number, places[leg - 1], places[leg])} pathLength="1"/>
   }
@@ -91,7 +92,7 @@ view NightNumber(village: Int, night: Int, shift: Int, ...g) {
 
 view Village(place: Int) {
   live at = point_of(game.number, place)
-  live village = game.county.places[place]
+  live name = game.county.name_of(place)
 
   <g
     class="village"
@@ -101,10 +102,10 @@ view Village(place: Int) {
     aria-label={description(place)}
     data-place={place}
   >
-    if place == home { <Farmhouse/> } else { <Skyline style={@village.name.size + place}/> }
+    if place == home { <Farmhouse/> } else { <Skyline style={@name.size + place}/> }
     <rect class="nameplate" x="-68" y="-13" width="136" height="26" rx="5"/>
-    <text class="name" y="6">{@village.name}</text>
-    for slot, offer in @village.offers key slot {
+    <text class="name" y="6">{@name}</text>
+    for slot, offer in game.county.offers_at(place) key slot {
       <g transform="translate({(slot - 1) * 54} 33)">
         <PriceTag sale={Sale { village: place, offer }}/>
       </g>
@@ -150,15 +151,16 @@ view PriceTag(sale: Sale) {
 
 // All that the drawing says about a place, for someone who can't see it.
 fn description(place: Int) -> Text {
-  village = game.county.places[place]
-  roads = listed(village.roads.map(other => game.county.places[other].name))
+  name = game.county.name_of(place)
+  roads = listed(game.county.roads_from(place).map(other => Text(game.county.name_of(other))))
   if place == home { return "Home. Roads to {roads}." }
   if game.sales.find_where(sale => sale.village == place) is some(at) {
-    return "{village.name} has already bought, on night {at + 1}."
+    return "{name} has already bought, on night {at + 1}."
   }
 
-  offers = listed(village.offers.map(offer => "{capital(offer.letter)} for {offer.price}p"))
-  told = "{village.name} buys {offers}. Roads to {roads}."
+  offers =
+    listed(game.county.offers_at(place).map(offer => "{capital(offer.letter)} for {offer.price}p"))
+  told = "{name} buys {offers}. Roads to {roads}."
   at = game.plan.stop_in(place) else return told
   letter = capital(game.plan.stops[at].sale.offer.letter)
   "{told} {letter} is pencilled for night {game.round.stops.size + at + 1}."

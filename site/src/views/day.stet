@@ -7,14 +7,14 @@ import ../rules/position { Position, Sale }
 import ../wording { capital }
 
 pub view Day() {
-  live here = game.county.places[game.position.place].name
+  live place_name = game.county.name_of(game.position.place)
 
   <header>
     <h2 id="day" tabindex="-1">
       if game.is_stranded {
-        "Stranded at {@here}"
+        "Stranded at {@place_name}"
       } else {
-        "Day {game.round.stops.size + 1}: leaving {@here}"
+        "Day {game.round.stops.size + 1}: leaving {@place_name}"
       }
     </h2>
     <button aria-pressed={game.is_pencilling} on.click={game.toggle_pencil()}>
@@ -44,9 +44,9 @@ table prompt(can_sell: Bool, can_ride_home: Bool, onions: Int) -> Str {
 
 fn pencil_prompt(plan: Plan) -> Text {
   end = plan.end()
-  place = plan.round.county.places[end.place].name
-  if not plan.can_add_more() { return "Nothing can be pencilled after {place}." }
-  "Pencil in night {end.sold_to.size + 1}, down the road from {place}."
+  name = plan.round.county.name_of(end.place)
+  if not plan.can_add_more() { return "Nothing can be pencilled after {name}." }
+  "Pencil in night {end.sold_to.size + 1}, down the road from {name}."
 }
 
 view PlanButtons() {
@@ -92,7 +92,7 @@ view Signpost(from: Position, verb: Str) {
   <ul class="signpost" aria-label="Villages down the road">
     for village in game.county.roads_from(from.place) {
       if village == home or from.sold_to.has(village) { continue }
-      name = game.county.places[village].name
+      name = game.county.name_of(village)
       <li>
         <span class="arm">{name}</span>
         for offer in game.county.offers_at(village) key offer.letter {

@@ -6,28 +6,30 @@ import ../game
 import ../rules/round { Round }
 import ../wording { capital }
 
-data Entry { night: Int, place: Text, word: Text, sold: Text, takings: Text }
-pub Entry is fields.Fields
+data DiaryLine { night: Int, place_name: Text, word: Text, sold: Text, takings: Text }
+pub DiaryLine is fields.Fields
 
 const columns: List<data_table.Column> = [
   column("night", "Night", sortable: false),
-  column("place", "Place", sortable: false),
+  column("place_name", "Place", sortable: false),
   column("word", "Word", sortable: false, cell_class: "word"),
   column("sold", "Sold", sortable: false),
   column("takings", "Takings", sortable: false, numeric: true),
   data_table.actions_column("Turn back"),
 ]
 
-fn entries(round: Round) -> List<Entry> {
+fn lines_of(round: Round) -> List<DiaryLine> {
   start = round.county.starting_word.upper_ascii()
-  var lines: List<Entry> = [Entry { night: 0, place: "Home", word: start, sold: "", takings: "0p" }]
+  var lines: List<DiaryLine> = [
+    DiaryLine { night: 0, place_name: "Home", word: start, sold: "", takings: "0p" },
+  ]
   var takings = 0
   for index, stop in round.stops {
     offer = stop.sale.offer
     takings += offer.price
-    lines.push(Entry {
+    lines.push(DiaryLine {
       night: index + 1,
-      place: round.county.places[stop.sale.village].name,
+      place_name: round.county.name_of(stop.sale.village),
       word: stop.word.upper_ascii(),
       sold: "{capital(offer.letter)} {offer.price}p",
       takings: "{takings}p",
@@ -38,7 +40,7 @@ fn entries(round: Round) -> List<Entry> {
 }
 
 pub view Diary(title: Str, round: Round, ...section) {
-  live table = data_table.table(entries(round), entry => "{entry.night}", columns)
+  live table = data_table.table(lines_of(round), line => "{line.night}", columns)
 
   <section class="diary" ...>
     <header>
@@ -46,16 +48,16 @@ pub view Diary(title: Str, round: Round, ...section) {
       <p>"Takings " <b>"{round.takings()}p"</b></p>
     </header>
     <data_table.Table table={@table} label={title} cards={false}>
-      view cell(entry, field) {
+      view cell(line, field) {
         if field != "actions" {
-          {@table.cell_text(entry, field)}
-        } else if game.can_turn_back_to(entry.night) {
+          {@table.cell_text(line, field)}
+        } else if game.can_turn_back_to(line.night) {
           <button
             class="ghost icon"
-            aria-label="Turn back to here, night {entry.night}"
+            aria-label="Turn back to here, night {line.night}"
             data-tip="Turn back to here"
             data-tip-side="right"
-            on.click={game.turn_back_to(entry.night)}
+            on.click={game.turn_back_to(line.night)}
           >
             <Icon name={icons.undo_2}/>
           </button>

@@ -8,8 +8,8 @@ import ../rules/progress { Progress }
 import ../rules/reckoner
 import ../saving
 
-data Line { map: MapNumber, word: Text, result: Text }
-pub Line is fields.Fields
+data MapLine { map: MapNumber, word: Text, result: Text }
+pub MapLine is fields.Fields
 
 const columns: List<data_table.Column> = [
   column("map", "Map"),
@@ -17,9 +17,9 @@ const columns: List<data_table.Column> = [
   column("result", "Your best", sortable: false),
 ]
 
-fn line_for(progress: Progress) -> Line {
+fn line_for(progress: Progress) -> MapLine {
   best = reckoner.best_takings(progress.map)
-  Line {
+  MapLine {
     map: progress.map,
     word: almanac.starting_word(progress.map).upper_ascii(),
     result: match progress.score {
@@ -31,7 +31,7 @@ fn line_for(progress: Progress) -> Line {
 }
 
 // The maps that have only a plan come before those that have been ridden.
-fn lines() -> List<Line> {
+fn lines() -> List<MapLine> {
   unridden = saving.planned.filter(route => not saving.played.any(other => other.map == route.map))
   (unridden.map(route => Progress { map: route.map }) + saving.played).map(line_for)
 }

@@ -9,7 +9,7 @@ pub view Night(evening: Evening) {
   live offer = evening.sale.offer
   live choices = words.spelled_by(words.letters_of(evening.hanging.word()))
 
-  <h2>"Night {game.round.stops.size + 1} at {game.county.places[evening.sale.village].name}"</h2>
+  <h2>"Night {game.round.stops.size + 1} at {game.county.name_of(evening.sale.village)}"</h2>
   <p class="prompt">
     "The {capital(@offer.letter)} fetched {@offer.price}p. "
     if evening.hanging.onions.size == 1 {

@@ -7,24 +7,32 @@ import ../rules/plan { Plan }
 import ../rules/position { Sale }
 import ../wording { capital }
 
-data Line { night: Int, place: Int, village: Text, sale: Text, letters: Text, takings: Text }
-pub Line is fields.Fields
+data PlanLine {
+  night: Int,
+  village: Int,
+  village_name: Text,
+  sale: Text,
+  letters: Text,
+  takings: Text,
+}
+
+pub PlanLine is fields.Fields
 
 const columns: List<data_table.Column> = [
   column("night", "Night", sortable: false),
-  column("village", "Village", sortable: false),
+  column("village_name", "Village", sortable: false),
   column("sale", "Sell", sortable: false),
   column("letters", "Left", sortable: false, cell_class: "word"),
   column("takings", "Takings", sortable: false, numeric: true),
 ]
 
-fn lines(plan: Plan) -> List<Line> {
+fn lines(plan: Plan) -> List<PlanLine> {
   List.filled_by(plan.stops.size, at => {
     stop = plan.stops[at]
-    Line {
+    PlanLine {
       night: plan.round.stops.size + at + 1,
-      place: stop.sale.village,
-      village: plan.round.county.places[stop.sale.village].name,
+      village: stop.sale.village,
+      village_name: plan.round.county.name_of(stop.sale.village),
       sale: "{capital(stop.sale.offer.letter)} {stop.sale.offer.price}p",
       letters: stop.letters.map(capital).join(""),
       takings: "{plan.takings_after(at + 1)}p",
@@ -33,7 +41,7 @@ fn lines(plan: Plan) -> List<Line> {
 }
 
 pub view PlanSheet(...section) {
-  live table = data_table.table(lines(game.plan), line => line.village, columns)
+  live table = data_table.table(lines(game.plan), line => line.village_name, columns)
 
   <section class="plan" aria-label="In pencil" tabindex="-1" ...>
     <h2>"In pencil"</h2>
@@ -42,10 +50,10 @@ pub view PlanSheet(...section) {
     } else {
       <data_table.Table table={@table} label="Pencilled stops" cards={false}>
         view cell(line, field) {
-          if field == "village" {
+          if field == "village_name" {
             <span class="stop">
-              <span class="place">{line.village}</span>
-              if game.is_pencilling { <Tags place={line.place} name={line.village}/> }
+              <span class="place">{line.village_name}</span>
+              if game.is_pencilling { <Tags village={line.village} name={line.village_name}/> }
             </span>
           } else {
             {@table.cell_text(line, field)}
@@ -62,7 +70,7 @@ pub view LastStop() {
   <div class="last-stop" role="status">
     <p>
       if lines(game.plan).last() is some(line) {
-        "Night {line.night}: {line.sale} at {line.village}, leaving "
+        "Night {line.night}: {line.sale} at {line.village_name}, leaving "
         <b class="letters">{line.letters}</b>
         " and {line.takings}."
       } else {
@@ -75,10 +83,10 @@ pub view LastStop() {
 }
 
 // A pencilled village's price tags, which the keyboard can't reach on the map.
-view Tags(place: Int, name: Str) {
+view Tags(village: Int, name: Str) {
   <span class="tags">
-    for offer in game.county.offers_at(place) key offer.letter {
-      sale = Sale { village: place, offer }
+    for offer in game.county.offers_at(village) key offer.letter {
+      sale = Sale { village, offer }
       is_pencilled = game.plan.sales().has(sale)
       verb = if is_pencilled { "Rub out" } else { "Swap to" }
       <button

@@ -8,7 +8,7 @@ pub view Portrait(is_night: Bool, mood: Mood) {
     <g transform="translate(260 0)">
       <Body/>
       <g class="head" class.tilted={mood == :thinking}><Head mood={mood}/></g>
-      <Handlebars/>
+      <BicycleFront/>
     </g>
   </svg>
 }
@@ -82,7 +82,7 @@ view Head(mood: Mood) {
   <ellipse cy="61" rx="6" ry="6.5" fill="#e39b77"/>
 }
 
-view Handlebars() {
+view BicycleFront() {
   <path d="M0 164v100" class="limb" stroke="#1d4a3c" stroke-width="12"/>
   <path d="M0 236v40" class="limb" stroke="#24211f" stroke-width="18"/>
   <path d="M-246 144q0 18 24 18h444q24 0 24-18" class="limb" stroke="#58626d" stroke-width="9"/>

@@ -36,11 +36,11 @@ test "the best round comes home early only if that pays more" {
   expect best_words(county) == expected
 }
 
-test "there's no plan from a dead end" {
+test "there's no course from a dead end" {
   var round = Round(small_county())
   round.stop_at(stop(1, 's', 2, "tea"))
   round.stop_at(stop(2, 'e', 3, "at"))
-  expect best_plan(round.county, round.position()) == some([sale(3, 't', 1)])
+  expect best_course(round.county, round.position()) == some([sale(3, 't', 1)])
   round.stop_at(stop(4, 't', 9, "a"))
-  expect best_plan(round.county, round.position()) is none
+  expect best_course(round.county, round.position()) is none
 }
