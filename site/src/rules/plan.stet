@@ -79,6 +79,9 @@ pub fn Plan.takings_after(self, stops: Int) -> Int {
   @round.takings() + @stops[..stops].sum(stop => Int(stop.sale.offer.price))
 }
 
+// The night that the stop at this index would be, counting on from those that have been ridden.
+pub fn Plan.night_of(self, at: Int) -> Int { @round.stops.size + at + 1 }
+
 pub fn Plan.stop_in(self, village: Int) -> Int? {
   @stops.find_where(stop => stop.sale.village == village)
 }

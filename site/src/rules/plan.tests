@@ -18,6 +18,7 @@ test "a plan starts where the seller is, and counts what's been earned" {
   plan = pencilled(round, [sale(3, 't', 1), sale(2, 'e', 3), sale(4, 't', 9)])
   expect plan.sales() == [sale(2, 'e', 3), sale(4, 't', 9)] and letters(plan) == ["at", "a"]
   expect (plan.takings_after(0), plan.takings_after(1), plan.takings_after(2)) == (2, 5, 14)
+  expect (plan.night_of(0), plan.night_of(1)) == (2, 3)
 }
 
 test "a stop needs a road, a village that hasn't bought, its price and the onion" {

@@ -63,7 +63,7 @@ view NightNumbers() {
     <NightNumber village={sale.village} night={at + 1} shift={0}/>
   }
   for at, stop in game.plan.stops key stop.sale.village {
-    (village, night) = (stop.sale.village, game.round.stops.size + at + 1)
+    (village, night) = (stop.sale.village, game.plan.night_of(at))
     is_tonight = game.evening?.sale.village == village
     if is_tonight and at == 0 { continue }
     <NightNumber
@@ -163,5 +163,5 @@ fn description(place: Int) -> Text {
   told = "{name} buys {offers}. Roads to {roads}."
   at = game.plan.stop_in(place) else return told
   letter = capital(game.plan.stops[at].sale.offer.letter)
-  "{told} {letter} is pencilled for night {game.round.stops.size + at + 1}."
+  "{told} {letter} is pencilled for night {game.plan.night_of(at)}."
 }

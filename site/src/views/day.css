@@ -15,7 +15,7 @@ li { display: flex; align-items: center; gap: 6px; margin: 0 }
   clip-path: polygon(0 0, calc(100% - 14px) 0, 100% 50%, calc(100% - 14px) 100%, 0 100%);
 }
 
-li button { width: min(3.7rem, 18%); gap: 4px; padding-inline: 0; border-color: #a87a14; background: var(--gold); color: var(--ink) }
-li button:hover { background: #fbd97f }
-li button:disabled { border-color: var(--rule); background: none }
-b { font-size: 1.2em }
+.sale { width: min(3.7rem, 18%); gap: 4px; padding-inline: 0; border-color: #a87a14; background: var(--gold); color: var(--ink) }
+.sale:hover { background: #fbd97f }
+.sale:disabled { border-color: var(--rule); background: none }
+.sale :global(b) { font-size: 1.2em }

@@ -4,7 +4,7 @@ import ../game
 import ../rules/county { home }
 import ../rules/plan { Plan }
 import ../rules/position { Position, Sale }
-import ../wording { capital }
+import ./sale_button { SaleButton }
 
 pub view Day() {
   live place_name = game.county.name_of(game.position.place)
@@ -43,10 +43,9 @@ table prompt(can_sell: Bool, can_ride_home: Bool, onions: Int) -> Str {
 }
 
 fn pencil_prompt(plan: Plan) -> Text {
-  end = plan.end()
-  name = plan.round.county.name_of(end.place)
+  name = plan.round.county.name_of(plan.end().place)
   if not plan.can_add_more() { return "Nothing can be pencilled after {name}." }
-  "Pencil in night {end.sold_to.size + 1}, down the road from {name}."
+  "Pencil in night {plan.night_of(plan.stops.size)}, down the road from {name}."
 }
 
 view PlanButtons() {
@@ -92,19 +91,11 @@ view Signpost(from: Position, verb: Str) {
   <ul class="signpost" aria-label="Villages down the road">
     for village in game.county.roads_from(from.place) {
       if village == home or from.sold_to.has(village) { continue }
-      name = game.county.name_of(village)
       <li>
-        <span class="arm">{name}</span>
+        <span class="arm">{game.county.name_of(village)}</span>
         for offer in game.county.offers_at(village) key offer.letter {
           sale = Sale { village, offer }
-          <button
-            aria-label="{verb} {capital(offer.letter)} at {name} for {offer.price}p"
-            disabled={not game.is_on_offer(sale)}
-            on.click={game.choose_tag(sale)}
-          >
-            <b>{capital(offer.letter)}</b>
-            " {offer.price}p"
-          </button>
+          <SaleButton class="sale" sale={sale} verb={verb} disabled={not game.is_on_offer(sale)}/>
         }
       </li>
     }

@@ -4,7 +4,7 @@ import icons { Icon }
 import extra/data_table { column }
 import ../game
 import ../rules/round { Round }
-import ../wording { capital }
+import ../wording { price_tag }
 
 data DiaryLine { night: Int, place_name: Text, word: Text, sold: Text, takings: Text }
 pub DiaryLine is fields.Fields
@@ -31,7 +31,7 @@ fn lines_of(round: Round) -> List<DiaryLine> {
       night: index + 1,
       place_name: round.county.name_of(stop.sale.village),
       word: stop.word.upper_ascii(),
-      sold: "{capital(offer.letter)} {offer.price}p",
+      sold: price_tag(offer),
       takings: "{takings}p",
     })
   }

@@ -5,7 +5,8 @@ import ../game
 import ../rules/homeward
 import ../rules/plan { Plan }
 import ../rules/position { Sale }
-import ../wording { capital }
+import ../wording { capital, price_tag }
+import ./sale_button { SaleButton }
 
 data PlanLine {
   night: Int,
@@ -30,10 +31,10 @@ fn lines(plan: Plan) -> List<PlanLine> {
   List.filled_by(plan.stops.size, at => {
     stop = plan.stops[at]
     PlanLine {
-      night: plan.round.stops.size + at + 1,
+      night: plan.night_of(at),
       village: stop.sale.village,
       village_name: plan.round.county.name_of(stop.sale.village),
-      sale: "{capital(stop.sale.offer.letter)} {stop.sale.offer.price}p",
+      sale: price_tag(stop.sale.offer),
       letters: stop.letters.map(capital).join(""),
       takings: "{plan.takings_after(at + 1)}p",
     }
@@ -53,7 +54,7 @@ pub view PlanSheet(...section) {
           if field == "village_name" {
             <span class="stop">
               <span class="place">{line.village_name}</span>
-              if game.is_pencilling { <Tags village={line.village} name={line.village_name}/> }
+              if game.is_pencilling { <Tags village={line.village}/> }
             </span>
           } else {
             {@table.cell_text(line, field)}
@@ -83,21 +84,18 @@ pub view LastStop() {
 }
 
 // A pencilled village's price tags, which the keyboard can't reach on the map.
-view Tags(village: Int, name: Str) {
+view Tags(village: Int) {
   <span class="tags">
     for offer in game.county.offers_at(village) key offer.letter {
       sale = Sale { village, offer }
       is_pencilled = game.plan.sales().has(sale)
-      verb = if is_pencilled { "Rub out" } else { "Swap to" }
-      <button
+      <SaleButton
+        class="sale"
         class.pencilled={is_pencilled}
-        aria-label="{verb} {capital(offer.letter)} at {name} for {offer.price}p"
+        sale={sale}
+        verb={if is_pencilled { "Rub out" } else { "Swap to" }}
         disabled={not game.plan.can_choose(sale)}
-        on.click={game.choose_tag(sale)}
-      >
-        <b>{capital(offer.letter)}</b>
-        <span class="price">" {offer.price}p"</span>
-      </button>
+      />
     }
   </span>
 }
