@@ -20,7 +20,7 @@ import ./views/plan_sheet { LastStop, PlanSheet }
 const config = site.Config { base: "./" }
 
 // No handler can go around the proved way of recording a round, or a plan.
-claim never uses Storage.set except [saving.save, saving.save_plan]
+claim never uses Storage.set except [saving.save_move, saving.save_stroke]
 
 view Page() {
   // The pencil changes the height and the order of what's above the keyboard's focus.

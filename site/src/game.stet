@@ -7,12 +7,11 @@ import ./rules/almanac { MapNumber }
 import ./rules/plan { Plan }
 import ./rules/play { Play }
 import ./rules/position { Sale }
-import ./rules/progress
-import ./rules/routes
+import ./rules/saves { Outcome }
 import ./saving
 import ./wording { capital }
 
-var play = Play.resume(saving.played, almanac.puzzle(linked_number() else todays_number()))
+var play = Play.resume(saving.shown, almanac.puzzle(linked_number() else todays_number()))
 
 // The answer to the player's last move, if it needed one.
 pub var remark = ""
@@ -33,7 +32,7 @@ pub live position = @round.position()
 pub live can_sell_more = @position.can_sell_more(@county)
 pub live is_stranded = not @can_sell_more and not @position.is_next_to_home(@county)
 
-pub live plan = routes.plan_on(saving.planned, @number, @round)
+pub live plan = saving.shown.on(@number).route.plan(@round)
 
 // The round that's on the map and in the diary.
 pub live shown_round = if @is_showing_best { @puzzle.best } else { @round }
@@ -60,7 +59,7 @@ pub fn open_map(map: MapNumber) {
   router.replace("?map={map}")
   @is_pencilling = false
   if map == @number { return }
-  @play = Play.resume(saving.played, almanac.puzzle(map))
+  @play = Play.resume(saving.shown, almanac.puzzle(map))
   begin_day()
 }
 
@@ -74,23 +73,29 @@ fn begin_day() {
 fn make_move<E>(move: fn(edit Play) fails E) fails E {
   before = copy @round
   move(edit @play)
-  saving.save(before, @play)
+  outcome = saving.save_move(@puzzle, before, @round)
   begin_day()
+  heed(outcome)
+}
 
-  // If this tab had missed another's save, the move wasn't recorded.
-  catch_up()
+// If this tab had missed another's save, its own move or stroke gives way.
+fn heed(outcome: Outcome) {
+  match outcome {
+    :taken(_) | :already_saved => {}
+    :round_moved_on => catch_up()
+    :plan_changed => @remark = "This plan has changed in another tab, so that stroke wasn’t kept."
+  }
 }
 
 // Tabs that have the same map open play the same round.
 task follow_other_tabs {
-  restart on saving.played
+  restart on saving.shown.played
 
-  catch_up()
+  if saving.shown.has_moved_on(@puzzle, @round) { catch_up() }
 }
 
 fn catch_up() {
-  if not progress.has_moved_on(saving.played, @puzzle, @round) { return }
-  @play = Play.resume(saving.played, @puzzle)
+  @play = Play.resume(saving.shown, @puzzle)
   begin_day()
   @remark = "This round has moved on in another tab."
 }
@@ -134,21 +139,14 @@ pub fn toggle_pencil() {
 
 // Every stroke of the pencil goes through here, so that it's saved.
 fn change_plan(stroke: fn(edit Plan)) {
-  claim never uses saving.save
+  claim never uses saving.save_move
 
   before = copy @plan
   var changed = copy before
   stroke(edit changed)
   if changed == before { return }
   @remark = ""
-  saving.save_plan(@puzzle, before, changed)
-
-  // If this tab had missed another's save, the stroke wasn't recorded.
-  if @plan != changed {
-    @remark = "This plan has changed in another tab, so that stroke wasn’t kept."
-  }
-
-  catch_up()
+  heed(saving.save_stroke(@puzzle, before, changed))
 }
 
 pub fn rub_out_last() { change_plan(plan => plan.rub_out_last()) }

@@ -1,13 +1,13 @@
 // Keeps the player's progress in the browser.
 import storage
 import widgets/toasts
-import ./rules/almanac { MapNumber, Puzzle }
-import ./rules/ledger { Ledger, Saves }
+import ./rules/almanac { Puzzle }
+import ./rules/ledger { Ledger }
 import ./rules/plan { Plan }
-import ./rules/play { Play }
 import ./rules/progress { Progress }
 import ./rules/round { Round }
 import ./rules/routes { Route }
+import ./rules/saves { Outcome, Saves }
 
 // Plans have a text of their own, so that an older page that saves a round doesn't drop them.
 const rounds_key = "onion-rounds"
@@ -22,15 +22,14 @@ live plans_writer = storage.slot(plans_key, List<Route>(), shows_notice: false)
 
 var kept = Ledger(stored())
 
-live shown = @kept.shown()
-pub live played = @shown.played
-pub live planned = @shown.planned
+// What's stored, along with whatever this tab couldn't store.
+pub live shown = @kept.shown()
 
 fn stored() -> Saves {
-  Saves { played: @rounds_reader.value, planned: @plans_reader.value }
+  Saves { played: @rounds_reader.value, planned: @plans_reader.found }
 }
 
-fn take_in() { @kept.take_in(stored(), @plans_reader.found is not none) }
+fn take_in() { @kept.take_in(stored()) }
 
 // A tab that was asleep may not have heard what the others saved.
 fn read_again() {
@@ -39,30 +38,27 @@ fn read_again() {
   take_in()
 }
 
-pub fn save(before: Round, play: Play) {
-  read_again()
-  if progress.has_moved_on(@played, play.puzzle, before) { return }
-  var saves = copy @shown
-  progress.record(edit saves.played, play.puzzle, before, play.round)
-  routes.record_move(edit saves.planned, play.puzzle.number, before, play.round)
-  keep(play.puzzle.number, saves)
+pub fn save_move(puzzle: Puzzle, before: Round, round: Round) -> Outcome {
+  save(saves => saves.judge_move(puzzle, before, round))
 }
 
-pub fn save_plan(puzzle: Puzzle, before: Plan, plan: Plan) {
-  claim never uses progress.record
+pub fn save_stroke(puzzle: Puzzle, before: Plan, plan: Plan) -> Outcome {
+  claim never uses Progress.after_move
 
-  read_again()
-  if progress.has_moved_on(@played, puzzle, before.round) { return }
-  var saves = copy @shown
-  routes.record_stroke(edit saves.planned, puzzle.number, before, plan)
-  if saves != @shown { keep(puzzle.number, saves) }
+  save(saves => saves.judge_stroke(puzzle, before, plan))
 }
 
-// Stores this map's change, and any earlier ones that couldn't be stored.
-fn keep(map: MapNumber, saves: Saves) {
-  @kept.note(map, saves)
-  if write(@kept.to_store()) { warn.stop() } else { warn() }
+// If the change is taken, this stores it, with any earlier ones that couldn't be stored.
+fn save(judge: fn(Saves) -> Outcome) -> Outcome {
   read_again()
+  outcome = judge(@shown)
+  if outcome is :taken(changed) {
+    @kept.note(changed)
+    if write(@kept.to_store()) { warn.stop() } else { warn() }
+    read_again()
+  }
+
+  outcome
 }
 
 // A plan goes on from its round, so it isn't written unless that has been.
@@ -72,9 +68,12 @@ fn write(saves: Saves) -> Bool {
     if @rounds_writer.has_failed { return false }
   }
 
-  if saves.planned == @plans_reader.value { return true }
-  @plans_writer.set(saves.planned)
-  not @plans_writer.has_failed
+  if saves.planned is some(routes) and routes != @plans_reader.value {
+    @plans_writer.set(routes)
+    if @plans_writer.has_failed { return false }
+  }
+
+  true
 }
 
 // A slot's own notice wouldn't come back once it was dismissed, however many more saves failed.

@@ -3,8 +3,8 @@ import ./almanac { Puzzle }
 import ./county { home }
 import ./hanging { Hanging }
 import ./position { Sale }
-import ./progress { Progress }
 import ./round { Round, Stop, words_stay_lower_case }
+import ./saves { Saves }
 import ./words
 
 // A sale isn't part of the round until the onions that it leaves have been hung in a word.
@@ -34,11 +34,12 @@ pub proof fn best_is_never_beaten(play: Play) {
   claim if play.round.is_home { play.round.takings() <= play.puzzle.best.takings() }
 }
 
-pub fn Play.resume(played: [Progress], take puzzle: Puzzle) -> Play {
-  claim identical(result.puzzle, puzzle) and result.round == progress.resume(played, puzzle)
+pub fn Play.resume(saves: Saves, take puzzle: Puzzle) -> Play {
+  claim identical(result.puzzle, puzzle)
+  claim result.round == saves.on(puzzle.number).progress.resume(puzzle)
   claim result.evening is none and not result.is_showing_best
 
-  Play { round: progress.resume(played, puzzle), puzzle }
+  Play { round: saves.on(puzzle.number).progress.resume(puzzle), puzzle }
 }
 
 spec fn Play.has_same_round(self, other: Play) -> Bool {

@@ -1,7 +1,10 @@
+import ./progress { Progress }
+
 // Map 8, after the first night of its best round. There's a road home from there.
 fn after_one_night() -> Play {
   puzzle = almanac.puzzle(8)
-  Play.resume([Progress { map: 8, stops: puzzle.best.stops[..1] }], puzzle)
+  progress = Progress { map: 8, stops: puzzle.best.stops[..1] }
+  Play.resume(Saves { played: [progress], planned: none }, puzzle)
 }
 
 // Tries each night in turn, with some that the diary hasn't got.

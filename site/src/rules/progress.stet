@@ -1,4 +1,4 @@
-// What's remembered about each map that has been played, and how a round is taken up again.
+// A map's round and score as they're saved, and how that round is taken up again.
 import json { Json }
 import ./almanac { MapNumber, Puzzle }
 import ./round { Round, Stop }
@@ -18,86 +18,60 @@ pub data Progress {
 
 pub Progress is Json
 
-pub fn progress_on(played: [Progress], map: MapNumber) -> Progress? {
-  played.first_where(progress => progress.map == map)
+pub fn Progress.best(self) -> Int { @score?.takings else 0 }
+
+pub fn Progress.has_round_of(self, other: Progress) -> Bool {
+  @stops == other.stops and @is_home == other.is_home
 }
 
-fn score_on(played: [Progress], map: MapNumber) -> Score? { progress_on(played, map)?.score }
-
 // A saved round is played through again, so it only gets as far as the rules allow.
-pub fn resume(played: [Progress], puzzle: Puzzle) -> Round {
+pub fn Progress.resume(self, puzzle: Puzzle) -> Round {
   claim puzzle.is_map_of(result)
-  claim if progress_on(played, puzzle.number) is some(saved) {
-    every left: Round {
-      if puzzle.is_map_of(left) and left.stops == saved.stops and left.is_home == saved.is_home {
-        result == left
-      }
+  claim every left: Round {
+    if puzzle.is_map_of(left) and left.stops == @stops and left.is_home == @is_home {
+      result == left
     }
-  } else {
-    result.stops.is_empty() and not result.is_home
   }
 
+  claim if @stops.is_empty() and not @is_home { result.stops.is_empty() and not result.is_home }
+
   var round = Round(puzzle.best.county)
-  progress = progress_on(played, puzzle.number) else return round
-  for night, stop in progress.stops {
-    invariant round.stops == progress.stops[..night]
+  for night, stop in @stops {
+    invariant round.stops == @stops[..night]
 
     round.stop_at(stop) catch _ { return round }
   }
 
-  if progress.is_home { round.ride_home() }
+  if @is_home { round.ride_home() }
   round
 }
 
-// Whether another tab has saved a different round on this map.
-pub fn has_moved_on(played: [Progress], puzzle: Puzzle, round: Round) -> Bool {
-  progress_on(played, puzzle.number) is not none and resume(played, puzzle) != round
-}
-
-// Records a move, which turned the round `before` into `round`.
-pub fn record(edit played: List<Progress>, puzzle: Puzzle, before: Round, round: Round) {
-  // A saved round is only changed by a move that was made from that very round.
-  spec is_behind =
-    progress_on(old played, puzzle.number) is not none and resume(old played, puzzle) != before
-  claim if is_behind { identical(played, old played) }
-  claim if not is_behind and puzzle.is_map_of(round) { resume(played, puzzle) == round }
-
-  // Playing one map never costs the player a round or a score on another.
-  claim played.filter(other => other.map != puzzle.number)
-    == (old played).filter(other => other.map != puzzle.number)
-  claim every map: MapNumber {
-    if map != puzzle.number { progress_on(played, map) == progress_on(old played, map) }
-  }
+// The progress after a move, which led to this round.
+pub fn Progress.after_move(self, puzzle: Puzzle, round: Round) -> Progress {
+  claim result.map == @map
+  claim if puzzle.is_map_of(round) { result.resume(puzzle) == round }
 
   // A score is only replaced by bringing more home.
-  spec earlier = score_on(old played, puzzle.number)
-  claim if not is_behind and round.is_home and round.takings() > (earlier?.takings else 0) {
-    score_on(played, puzzle.number) is some(best)
+  claim if round.is_home and round.takings() > (@score?.takings else 0) {
+    result.score is some(best)
       and best.takings == round.takings()
       and best.possible == puzzle.best.takings()
   } else {
-    score_on(played, puzzle.number) == earlier
+    result.score == @score
   }
 
-  // However far the player turns back, no map's best takings are lost or lowered.
-  claim every map: MapNumber {
-    if score_on(old played, map) is some(was) {
-      score_on(played, map) is some(now) and now.takings >= was.takings
-    }
+  // However far the player turns back, the best takings aren't lost or lowered.
+  claim if @score is some(was) { result.score is some(now) and now.takings >= was.takings }
+
+  var progress = Progress { ..self, stops: round.stops, is_home: round.is_home }
+  if round.is_home and round.takings() > @best() {
+    progress.score = Score { takings: round.takings(), possible: puzzle.best.takings() }
   }
 
-  if has_moved_on(played, puzzle, before) { return }
-  map = puzzle.number
-  var score = score_on(played, map)
-  if round.is_home and round.takings() > (score?.takings else 0) {
-    score = Score { takings: round.takings(), possible: puzzle.best.takings() }
-  }
-
-  played.retain(other => other.map != map)
-  played.insert(0, Progress { map, stops: round.stops, is_home: round.is_home, score })
+  progress
 }
 
-// The browser keeps the list as JSON.
+// The browser keeps every map's progress in one list, as JSON.
 pub proof fn saved_text_reads_back(played: List<Progress>) {
   claim json.try_decode<List<Progress>>(json.encode(played)) == some(played)
 }

@@ -32,8 +32,9 @@ fn line_for(progress: Progress) -> MapLine {
 
 // The maps that have only a plan come before those that have been ridden.
 fn lines() -> List<MapLine> {
-  unridden = saving.planned.filter(route => not saving.played.any(other => other.map == route.map))
-  (unridden.map(route => Progress { map: route.map }) + saving.played).map(line_for)
+  saves = saving.shown
+  unridden = (saves.planned else []).filter(route => saves.progress_on(route.map) is none)
+  (unridden.map(route => Progress { map: route.map }) + saves.played).map(line_for)
 }
 
 pub view MapChooser(on.close) {
