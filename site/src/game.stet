@@ -5,7 +5,7 @@ import widgets/dialog
 import ./advice
 import ./rules/almanac { MapNumber }
 import ./rules/plan { Plan }
-import ./rules/play { Play }
+import ./rules/play { Play, WayBack }
 import ./rules/position { Sale }
 import ./rules/saves { Outcome }
 import ./saving
@@ -207,23 +207,18 @@ pub fn write_word() {
   }
 }
 
-pub fn turn_back() {
-  if @round.is_home or @round.stops.is_empty() { return }
-  make_move(play => play.turn_back())
-}
+pub fn can_turn_back(way: WayBack) -> Bool { @play.can_turn_back(way) }
 
-pub fn can_turn_back_to(night: Int) -> Bool { @play.can_turn_back_to(night) }
+pub fn turn_back(way: WayBack) {
+  if not can_turn_back(way) { return }
+  make_move(play => play.turn_back(way))
 
-pub fn turn_back_to(night: Int) {
-  if not can_turn_back_to(night) { return }
-  make_move(play => play.turn_back_to(night))
-
-  // This tab may have missed another's ride home, and only now have caught up.
-  if @round.is_home { return }
-
-  // The button has gone, and on a phone the diary is a long way below the day.
-  Window.focus("day")
-  Window.scroll_into_view("day")
+  // The diary's button has gone, and on a phone it was a long way below the day. There's no day if
+  // this tab had missed another's ride home, and has only now caught up.
+  if way is :to_night(_) and not @round.is_home {
+    Window.focus("day")
+    Window.scroll_into_view("day")
+  }
 }
 
 pub action ride_home() {
@@ -254,7 +249,5 @@ fn confirm_early_end(onions: Int) -> Bool {
     decline: "Keep selling",
   )
 }
-
-pub fn start_again() { make_move(play => play.start_again()) }
 
 pub fn toggle_best() { @play.toggle_best() }

@@ -21,7 +21,7 @@ pub fn press(event: KeyEvent) {
     // There's no redo, so a key that's held down undoes just one thing.
     some(:undo) if event.repeat => {}
     some(:undo) if game.is_pencilling => game.rub_out_last()
-    some(:undo) => if game.evening is none { game.turn_back() } else { game.cancel_sale() }
+    some(:undo) => if game.evening is none { game.turn_back(:a_day) } else { game.cancel_sale() }
     none => spell(event)
   }
 }

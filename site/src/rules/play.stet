@@ -137,38 +137,58 @@ pub fn Play.write_word(edit self) {
   @evening = none
 }
 
-// Takes back the last night that was written down, and any sale since.
-pub fn Play.turn_back(edit self) {
-  spec nights = old @round.stops
-  claim @round.stops == if @round.is_home { nights } else { nights[..max(nights.size - 1, 0)] }
-  claim identical(@puzzle, old @puzzle) and @round.is_home == old @round.is_home
-  claim @evening is none
+// "Turn back a day", "Turn back to here", and "Start again" or "Ride it again". They all go back to
+// the morning after some night, where night 0 is the start. They differ in which night, and when.
+pub type WayBack = a_day | to_night(Int) | to_start
 
-  @evening = none
-  @round.turn_back()
+// The night that this goes back to, or none if it can't be done now.
+fn Play.night_back(self, way: WayBack) -> Int? {
+  last = @round.stops.size
+  match way {
+    :a_day => if last > 0 and not @round.is_home { last - 1 } else { none }
+    // The diary's buttons aren't there during a night, and the best round's nights aren't yours.
+    :to_night(_) if @evening is not none or @is_showing_best => none
+    // By day, the seller is already where the last night was.
+    :to_night(night) if night == last and not @round.is_home => none
+    :to_night(night) => if 0 <= night <= last { night } else { none }
+    :to_start => 0
+  }
 }
 
-// By day, the seller is already where the last night was. The best round's nights aren't theirs.
-pub fn Play.can_turn_back_to(self, night: Int) -> Bool {
-  spec has_button =
-    0 <= night < @round.stops.size or (night == @round.stops.size and @round.is_home)
-  claim result == (has_button and @evening is none and not @is_showing_best)
+pub fn Play.can_turn_back(self, way: WayBack) -> Bool {
+  claim result == match way {
+    :a_day => not @round.is_home and not @round.stops.is_empty()
+    :to_night(night) => (0 <= night < @round.stops.size
+        or (night == @round.stops.size and @round.is_home))
+      and @evening is none
+      and not @is_showing_best
+    :to_start => true
+  }
 
-  last = if @round.is_home { @round.stops.size } else { @round.stops.size - 1 }
-  @evening is none and not @is_showing_best and 0 <= night <= last
+  @night_back(way) is not none
 }
 
-// Goes back to the morning after a night of the diary, where night 0 is the start.
-pub fn Play.turn_back_to(edit self, night: Int) {
-  claim if old @can_turn_back_to(night) {
-    @round.stops == (old @round.stops)[..night] and not @round.is_home
+// Leaves the round open at an earlier morning, and drops any sale whose word wasn't written down.
+pub fn Play.turn_back(edit self, way: WayBack) {
+  spec before = old @round
+  claim if old @can_turn_back(way) {
+    not @round.is_home and @evening is none and not @is_showing_best and match way {
+      :a_day => before.stops.last() is some(undone)
+        and @round.stops + [undone] == before.stops
+        and @round.takings() == before.takings() - undone.sale.offer.price
+      :to_night(night) => @round.stops == before.stops[..night]
+      :to_start => @round.stops.is_empty()
+    }
   } else {
     identical(self, old self)
   }
 
-  claim identical(self, Play { ..old self, round: @round })
+  claim identical(@puzzle, old @puzzle)
 
-  if @can_turn_back_to(night) { @round.turn_back_to(night) }
+  night = @night_back(way) else return
+  @evening = none
+  @is_showing_best = false
+  @round.turn_back_to(night)
 }
 
 pub fn Play.can_ride_home(self) -> Bool { @evening is none and @round.can_ride_home() }
@@ -180,15 +200,6 @@ pub fn Play.ride_home(edit self) {
   claim @round.stops == old @round.stops and identical(self, Play { ..old self, round: @round })
 
   if @can_ride_home() { @round.ride_home() }
-}
-
-pub fn Play.start_again(edit self) {
-  claim identical(@puzzle, old @puzzle) and @evening is none
-  claim @round.stops.is_empty() and not @round.is_home
-
-  @round = Round(@puzzle.best.county)
-  @evening = none
-  @is_showing_best = false
 }
 
 pub fn Play.toggle_best(edit self) {

@@ -11,8 +11,8 @@ fn after_one_night() -> Play {
 fn nights_that_turn_back(play: Play) -> List<Int> {
   [-1, 0, 1, 2].filter(night => {
     var turned = copy play
-    turned.turn_back_to(night)
-    expect (turned != play) == play.can_turn_back_to(night)
+    turned.turn_back(:to_night(night))
+    expect (turned != play) == play.can_turn_back(:to_night(night))
     turned != play
   })
 }
@@ -35,4 +35,23 @@ test "no night of the best round can be turned back to" {
   play.ride_home()
   play.toggle_best()
   expect nights_that_turn_back(play) == []
+}
+
+test "turning back a day returns the onion and the money, and stops at the start" {
+  var play = after_one_night()
+  for _ in 0..2 {
+    play.turn_back(:a_day)
+    expect play.round == Round(play.round.county)
+  }
+}
+
+test "from home, a day can't be turned back, but the round can be started again" {
+  var play = after_one_night()
+  play.ride_home()
+  if each(false, true) { play.toggle_best() }
+  at_home = copy play
+  play.turn_back(:a_day)
+  expect play == at_home
+  play.turn_back(:to_start)
+  expect play.round == Round(play.round.county) and not play.is_showing_best
 }

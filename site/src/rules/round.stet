@@ -77,18 +77,6 @@ pub fn Round.ride_home(edit self) {
   if @can_ride_home() { @is_home = true }
 }
 
-// Takes back the last night. A round that has come home is over, and stays as it is.
-pub fn Round.turn_back(edit self) {
-  claim identical(@county, old @county) and @is_home == old @is_home
-  claim if not @is_home and (old @stops).last() is some(undone) {
-    @stops + [undone] == old @stops and @takings() == old @takings() - undone.sale.offer.price
-  } else {
-    identical(self, old self)
-  }
-
-  if not @is_home { _ = @stops.pop() }
-}
-
 // Keeps the nights up to this one, and opens the round again if it had come home.
 pub fn Round.turn_back_to(edit self, night: Int) {
   require 0 <= night <= @stops.size

@@ -51,16 +51,8 @@ test "home is only reached by a road" {
 test "riding home early ends the round" {
   var round = at_ash()
   round.ride_home()
-  round.turn_back()
   expect round.is_home and not round.is_complete() and round.word() == "tea"
   expect round.stop_at(stop(2, 'e', 3, "at")) fails Refusal.already_home
-}
-
-test "turning back returns the onion and the money" {
-  var round = at_ash()
-  round.turn_back()
-  round.turn_back()
-  expect round == Round(small_county())
 }
 
 test "turning back to a night keeps it and those before, and opens a round that was home" {

@@ -66,10 +66,10 @@ view Buttons() {
         if is_early { "Ride home early" } else { "Ride home" }
       </button>
     }
-    if not game.round.stops.is_empty() {
+    if game.can_turn_back(:a_day) {
       <button
         class={if game.is_stranded { "primary" } else { "ghost" }}
-        on.click={game.turn_back()}
+        on.click={game.turn_back(:a_day)}
       >
         <Icon name={icons.undo_2}/>"Turn back a day"
       </button>
@@ -80,7 +80,7 @@ view Buttons() {
       </button>
     }
     if game.is_stranded {
-      <button class="ghost" on.click={game.start_again()}>
+      <button class="ghost" on.click={game.turn_back(:to_start)}>
         <Icon name={icons.rotate_ccw}/>"Start again"
       </button>
     }

@@ -51,13 +51,13 @@ pub view Diary(title: Str, round: Round, ...section) {
       view cell(line, field) {
         if field != "actions" {
           {@table.cell_text(line, field)}
-        } else if game.can_turn_back_to(line.night) {
+        } else if game.can_turn_back(:to_night(line.night)) {
           <button
             class="ghost icon"
             aria-label="Turn back to here, night {line.night}"
             data-tip="Turn back to here"
             data-tip-side="right"
-            on.click={game.turn_back_to(line.night)}
+            on.click={game.turn_back(:to_night(line.night))}
           >
             <Icon name={icons.undo_2}/>
           </button>

@@ -20,7 +20,9 @@ pub view Homecoming() {
   </dl>
   <p class="prompt">{verdict(@best - @takings)}</p>
   <div class="row">
-    <button on.click={game.start_again()}><Icon name={icons.rotate_ccw}/>"Ride it again"</button>
+    <button on.click={game.turn_back(:to_start)}>
+      <Icon name={icons.rotate_ccw}/>"Ride it again"
+    </button>
     <button on.click={game.toggle_best()}>
       <Icon name={icons.route}/>
       if game.is_showing_best { "Show my round" } else { "Show the best round" }
