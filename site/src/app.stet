@@ -1,4 +1,3 @@
-import browser
 import icons { Icon }
 import site
 import widgets/dialog
@@ -6,7 +5,9 @@ import widgets/toasts
 import widgets/tooltips
 import ./game
 import ./keys
+import ./remarks
 import ./saving
+import ./sight
 import ./views/county_map { CountyMap }
 import ./views/day { Day }
 import ./views/diary { Diary }
@@ -23,15 +24,6 @@ const config = site.Config { base: "./" }
 claim never uses Storage.set except [saving.save_move, saving.save_stroke]
 
 view Page() {
-  // The pencil changes the height and the order of what's above the keyboard's focus.
-  task keep_focus_in_sight {
-    run while game.is_pencilling
-    restart on game.plan.stops
-
-    await next_draw()
-    document.query_selector("main :focus-visible")?.scroll_into_view(block: :nearest)
-  }
-
   <div class="page light" on.keydown={keys.press(event)}>
     <header>
       <img src="onion.svg" alt="" width="44" height="44"/>
@@ -80,14 +72,7 @@ view Menu() {
 }
 
 view Turn() {
-  // In a small window, the remark may be a long way from whatever was pressed.
-  task show_remark {
-    restart on game.remark
-
-    if game.remark != "" { Window.scroll_into_view("remark") }
-  }
-
-  <section id="turn" class="turn" aria-label="Your turn" tabindex="-1">
+  <section id={sight.turn_id} class="turn" aria-label="Your turn" tabindex="-1">
     if game.evening is some(evening) {
       <Night evening={evening}/>
     } else if game.round.is_home {
@@ -95,6 +80,6 @@ view Turn() {
     } else {
       <Day/>
     }
-    <p id="remark" class="remark" role="status">{game.remark}</p>
+    <p id={sight.remark_id} class="remark" role="status">{remarks.text}</p>
   </section>
 }

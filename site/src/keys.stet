@@ -1,6 +1,10 @@
 // The keyboard: letters spell the night's word, and a few other keys are shortcuts.
 import widgets/shortcuts { Command }
 import ./game
+import ./moves
+import ./pencilling
+import ./sight
+import ./tonight
 
 pub type Shortcut = put_back | undo
 
@@ -17,11 +21,15 @@ var listener = shortcuts.Listener()
 
 pub fn press(event: KeyEvent) {
   match @listener.press(event, commands) {
-    some(:put_back) => game.put_back_letter()
+    some(:put_back) => tonight.put_back_letter()
     // There's no redo, so a key that's held down undoes just one thing.
     some(:undo) if event.repeat => {}
-    some(:undo) if game.is_pencilling => game.rub_out_last()
-    some(:undo) => if game.evening is none { game.turn_back(:a_day) } else { game.cancel_sale() }
+    some(:undo) if game.is_pencilling => pencilling.rub_out_last()
+    some(:undo) => if game.evening is none {
+      moves.turn_back(:a_day)
+    } else {
+      tonight.cancel_sale()
+    }
     none => spell(event)
   }
 }
@@ -31,8 +39,6 @@ fn spell(event: KeyEvent) {
   if game.evening is none or event.ctrl or event.meta or event.alt { return }
   if typed.size != 1 or typed[0] is not 'a'..='z' { return }
   event.prevent_default()
-  game.pick_letter(typed[0])
-
-  // Enter then writes the word down, whichever button was pressed last.
-  Window.focus("write")
+  tonight.pick_letter(typed[0])
+  sight.focus_write_button()
 }

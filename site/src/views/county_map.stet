@@ -1,4 +1,5 @@
 import ../game
+import ../moves
 import ../rules/county { home }
 import ../rules/position { Sale }
 import ../wording { capital, listed }
@@ -25,7 +26,7 @@ pub view CountyMap() {
     <g
       role="presentation"
       class.open={game.round.can_ride_home() and not game.is_pencilling}
-      on.click={if not game.is_pencilling { game.ride_home() }}
+      on.click={if not game.is_pencilling { moves.ride_home() }}
     >
       <Village place={home}/>
     </g>
@@ -117,7 +118,7 @@ type TagState = sold | open | closed | later
 
 fn state_of(sale: Sale) -> TagState {
   if game.sales.has(sale) { return :sold }
-  if game.is_on_offer(sale) { return :open }
+  if moves.is_on_offer(sale) { return :open }
   has_bought = game.sales.any(made => made.village == sale.village)
   if has_bought or not is_left(sale) { :closed } else { :later }
 }
@@ -139,7 +140,7 @@ view PriceTag(sale: Sale) {
     class.pencilled={game.plan.sales().has(sale)}
     class.choosable={game.is_pencilling and game.plan.can_choose(sale)}
     role="presentation"
-    on.click={game.choose_tag(sale)}
+    on.click={moves.choose_tag(sale)}
   >
     <rect x="-25" y="-17" width="50" height="34" rx="8"/>
     <text y="8">

@@ -1,23 +1,26 @@
 // By day, the player chooses a village and a letter to sell there.
 import icons { Icon }
 import ../game
+import ../moves
+import ../pencilling
 import ../rules/county { home }
 import ../rules/plan { Plan }
 import ../rules/position { Position, Sale }
+import ../sight
 import ./sale_button { SaleButton }
 
 pub view Day() {
   live place_name = game.county.name_of(game.position.place)
 
   <header>
-    <h2 id="day" tabindex="-1">
+    <h2 id={sight.day_id} tabindex="-1">
       if game.is_stranded {
         "Stranded at {@place_name}"
       } else {
         "Day {game.round.stops.size + 1}: leaving {@place_name}"
       }
     </h2>
-    <button aria-pressed={game.is_pencilling} on.click={game.toggle_pencil()}>
+    <button aria-pressed={game.is_pencilling} on.click={pencilling.toggle()}>
       <Icon name={icons.pencil}/>"Plan"
     </button>
   </header>
@@ -50,9 +53,9 @@ fn pencil_prompt(plan: Plan) -> Text {
 
 view PlanButtons() {
   <div class="row">
-    <button on.click={game.follow_plan()}><Icon name={icons.bike}/>"Follow the plan"</button>
+    <button on.click={pencilling.follow_plan()}><Icon name={icons.bike}/>"Follow the plan"</button>
     if game.is_pencilling {
-      <button on.click={game.rub_out()}><Icon name={icons.eraser}/>"Rub it out"</button>
+      <button on.click={pencilling.rub_out()}><Icon name={icons.eraser}/>"Rub it out"</button>
     }
   </div>
 }
@@ -61,7 +64,7 @@ view Buttons() {
   <div class="row">
     if game.round.can_ride_home() {
       is_early = game.round.word().size > 1
-      <button class={if is_early { "ghost" } else { "primary" }} on.click={game.ride_home()}>
+      <button class={if is_early { "ghost" } else { "primary" }} on.click={moves.ride_home()}>
         <Icon name={icons.house}/>
         if is_early { "Ride home early" } else { "Ride home" }
       </button>
@@ -69,18 +72,18 @@ view Buttons() {
     if game.can_turn_back(:a_day) {
       <button
         class={if game.is_stranded { "primary" } else { "ghost" }}
-        on.click={game.turn_back(:a_day)}
+        on.click={moves.turn_back(:a_day)}
       >
         <Icon name={icons.undo_2}/>"Turn back a day"
       </button>
     }
     if game.can_sell_more {
-      <button class="ghost" on.click={game.ask_the_way()}>
+      <button class="ghost" on.click={moves.ask_the_way()}>
         <Icon name={icons.signpost}/>"Ask the way"
       </button>
     }
     if game.is_stranded {
-      <button class="ghost" on.click={game.turn_back(:to_start)}>
+      <button class="ghost" on.click={moves.turn_back(:to_start)}>
         <Icon name={icons.rotate_ccw}/>"Start again"
       </button>
     }
@@ -95,7 +98,7 @@ view Signpost(from: Position, verb: Str) {
         <span class="arm">{game.county.name_of(village)}</span>
         for offer in game.county.offers_at(village) key offer.letter {
           sale = Sale { village, offer }
-          <SaleButton class="sale" sale={sale} verb={verb} disabled={not game.is_on_offer(sale)}/>
+          <SaleButton class="sale" sale={sale} verb={verb} disabled={not moves.is_on_offer(sale)}/>
         }
       </li>
     }

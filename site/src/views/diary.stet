@@ -3,6 +3,7 @@ import fields
 import icons { Icon }
 import extra/data_table { column }
 import ../game
+import ../moves
 import ../rules/round { Round }
 import ../wording { price_tag }
 
@@ -57,7 +58,7 @@ pub view Diary(title: Str, round: Round, ...section) {
             aria-label="Turn back to here, night {line.night}"
             data-tip="Turn back to here"
             data-tip-side="right"
-            on.click={game.turn_back(:to_night(line.night))}
+            on.click={moves.turn_back(:to_night(line.night))}
           >
             <Icon name={icons.undo_2}/>
           </button>

@@ -2,6 +2,7 @@ import extra/sortable { Sortable }
 import ../game
 import ../rules/hanging { Hanging }
 import ../rules/words
+import ../tonight
 import ../wording { capital }
 import ./portrait { Mood, Portrait }
 
@@ -37,7 +38,7 @@ view LooseOnions(hanging: Hanging) {
     items={hanging.onions}
     id={onion => onion.id}
     name={onion => capital(onion.letter)}
-    on.move={game.move_onion(value.id, value.to.index)}
+    on.move={tonight.move_onion(value.id, value.to.index)}
   >
     view row(onion) {
       <div
@@ -46,7 +47,7 @@ view LooseOnions(hanging: Hanging) {
         class.glowing={words.is_word(hanging.word())}
         role="presentation"
         data-allow-double-press=""
-        on.click={game.toggle_onion(onion.id)}
+        on.click={tonight.toggle_onion(onion.id)}
       >
         <Bulb letter={onion.letter}/>
       </div>

@@ -1,7 +1,9 @@
 // The end of a round, where the takings are set beside the best possible.
 import icons { Icon }
 import ../game
+import ../moves
 import ../rules/almanac
+import ../sight
 
 pub view Homecoming() {
   live takings = game.round.takings()
@@ -14,13 +16,13 @@ pub view Homecoming() {
       "Home early, with {game.round.word().size} onions"
     }
   </h2>
-  <dl id="takings">
+  <dl id={sight.takings_id}>
     <Purse label="Your takings" pence={@takings}/>
     <Purse label="Best possible" pence={@best}/>
   </dl>
   <p class="prompt">{verdict(@best - @takings)}</p>
   <div class="row">
-    <button on.click={game.turn_back(:to_start)}>
+    <button on.click={moves.turn_back(:to_start)}>
       <Icon name={icons.rotate_ccw}/>"Ride it again"
     </button>
     <button on.click={game.toggle_best()}>

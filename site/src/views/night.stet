@@ -3,6 +3,8 @@ import icons { Icon }
 import ../game
 import ../rules/play { Evening }
 import ../rules/words
+import ../sight
+import ../tonight
 import ../wording { capital }
 
 pub view Night(evening: Evening) {
@@ -19,18 +21,18 @@ pub view Night(evening: Evening) {
     }
   </p>
   <div class="row">
-    <button id="write" class="primary" autofocus on.click={game.write_word()}>
+    <button id={sight.write_id} class="primary" autofocus on.click={tonight.write_word()}>
       <Icon name={icons.pen_line}/>"Write it in the diary"
     </button>
   </div>
   <div class="row">
-    <button class="ghost" on.click={game.cancel_sale()}>
+    <button class="ghost" on.click={tonight.cancel_sale()}>
       <Icon name={icons.undo_2}/>"Undo the sale"
     </button>
-    <button class="ghost" on.click={game.shuffle_onions()}>
+    <button class="ghost" on.click={tonight.shuffle_onions()}>
       <Icon name={icons.shuffle}/>"Shuffle"
     </button>
-    <button class="ghost" on.click={game.reveal_letter()}>
+    <button class="ghost" on.click={tonight.reveal_letter()}>
       <Icon name={icons.lightbulb}/>"Hint"
     </button>
   </div>

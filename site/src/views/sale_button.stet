@@ -1,4 +1,5 @@
 import ../game
+import ../moves
 import ../rules/position { Sale }
 import ../wording { capital }
 
@@ -8,7 +9,7 @@ pub view SaleButton(sale: Sale, verb: Str, ...button) {
 
   <button
     aria-label="{verb} {letter} at {game.county.name_of(sale.village)} for {price}p"
-    on.click={game.choose_tag(sale)}
+    on.click={moves.choose_tag(sale)}
     ...
   >
     <b>{letter}</b>
