@@ -40,21 +40,6 @@ main {
 :global(html:has(.toast)) { scroll-padding-bottom: 6.5rem }
 .page:has(:global(.toast)) { padding-bottom: 6.5rem }
 
-/* The plan and the diary are written on ruled paper. */
-.journal :global(section div) { border: 0; border-radius: 0; background: none }
-
-.journal :global(:is(th, td)) {
-  height: auto;
-  padding: 3px 4px;
-  border-bottom: 1px solid #cfdbe6;
-  background: none;
-  font-size: 0.95rem;
-}
-
-.journal :global(th) { color: var(--faded); font-size: 0.8rem }
-.journal :global(:is(th, td):first-child) { width: 1%; border-right: 1px solid #e3a59a; text-align: center }
-.journal :global(.word) { color: var(--navy); font-weight: 700; letter-spacing: 0.06em }
-
 @media (max-width: 860px) {
   .page { padding: 10px 8px 24px }
   h1 { font-size: 1.4rem }

@@ -6,6 +6,7 @@ import ../game
 import ../moves
 import ../rules/round { Round }
 import ../wording { price_tag }
+import ./ruled_sheet { RuledSheet }
 
 data DiaryLine { night: Int, place_name: Text, word: Text, sold: Text, takings: Text }
 pub DiaryLine is fields.Fields
@@ -43,7 +44,7 @@ fn lines_of(round: Round) -> List<DiaryLine> {
 pub view Diary(title: Str, round: Round, ...section) {
   live table = data_table.table(lines_of(round), line => "{line.night}", columns)
 
-  <section class="diary" ...>
+  <RuledSheet class="diary" ...>
     <header>
       <h2>{title}</h2>
       <p>"Takings " <b>"{round.takings()}p"</b></p>
@@ -68,5 +69,5 @@ pub view Diary(title: Str, round: Round, ...section) {
     if round.stops.is_empty() {
       <p class="blank">"Tyres pumped, beret on. Nothing sold yet."</p>
     }
-  </section>
+  </RuledSheet>
 }

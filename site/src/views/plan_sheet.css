@@ -1,6 +1,5 @@
-.plan { container-type: inline-size; padding: 10px 14px 8px; outline: none }
-h2 { margin: 0; color: var(--graphite); font-size: 1.3rem; font-style: italic }
-p { margin: 0 }
+.plan { outline: none }
+h2 { color: var(--graphite) }
 .plan > p { padding-top: 6px }
 .warning { color: var(--copper); font-weight: 700 }
 
@@ -9,13 +8,12 @@ p { margin: 0 }
 .sale { width: 2.3rem; min-height: 1.8rem; height: auto; gap: 2px; padding: 0; font-size: 0.8rem }
 .sale.pencilled { border: 2px dashed var(--graphite); background: #d5d9e0 }
 
-/* Every column has to fit a phone. The map has the prices that are left out. */
+/* On a phone, the buttons leave out their prices, which the map has. */
 @container (max-width: 400px) {
-  .plan :global(table tr > :is(th, td)) { padding-inline: 2px; font-size: 4.4cqw }
   .sale { width: 9cqw; min-width: 0 }
   .sale :global(.price) { display: none }
 }
 
 .last-stop { padding: 5px 10px; font-size: min(1rem, 4vw); line-height: 1.3 }
-.last-stop p { display: inline }
+.last-stop p { display: inline; margin: 0 }
 .letters { color: var(--navy); letter-spacing: 0.06em }

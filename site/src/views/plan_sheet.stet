@@ -6,6 +6,7 @@ import ../rules/homeward
 import ../rules/plan { Plan }
 import ../rules/position { Sale }
 import ../wording { capital, price_tag }
+import ./ruled_sheet { RuledSheet }
 import ./sale_button { SaleButton }
 
 data PlanLine {
@@ -44,7 +45,7 @@ fn lines(plan: Plan) -> List<PlanLine> {
 pub view PlanSheet(...section) {
   live table = data_table.table(lines(game.plan), line => line.village_name, columns)
 
-  <section class="plan" aria-label="In pencil" tabindex="-1" ...>
+  <RuledSheet class="plan" aria-label="In pencil" tabindex="-1" ...>
     <h2>"In pencil"</h2>
     if game.plan.stops.is_empty() {
       <p>"Nothing is pencilled yet."</p>
@@ -63,7 +64,7 @@ pub view PlanSheet(...section) {
       </data_table.Table>
     }
     <WayHome/>
-  </section>
+  </RuledSheet>
 }
 
 // This goes under the map, since the list may be out of sight while the player is pencilling.
