@@ -6,6 +6,7 @@ import ../playing {
 
 with test_tabs
 
+// This is the example in README.md.
 test "a perfect round matches the best possible takings" {
   tab = open_map_8()
   ride_nights(tab, 1, 7)
