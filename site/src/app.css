@@ -11,7 +11,7 @@
 
 main {
   /* In a narrow window the portrait (portrait.stet, 520 by 262) is as wide as the page, so it's
-     about 51vw high. The onions stay put once all that's above the handlebars has scrolled away. */
+     at most 51vw high. The onions stay put once all that's above the handlebars has scrolled away. */
   --above-handlebars: 27vw;
   --onions-height: 24vw;
 

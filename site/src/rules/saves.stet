@@ -16,10 +16,15 @@ pub fn MapSave.map(self) -> MapNumber { @progress.map }
 
 // These two are none if nothing has been saved, or it's been cleared since.
 pub fn Saves.progress_on(self, map: MapNumber) -> Progress? {
+  claim if result is some(found) { found.map == map and @played.has(found) }
+  claim (result is none) == @played.all(other => other.map != map)
+
   @played.first_where(progress => progress.map == map)
 }
 
 pub fn Saves.route_on(self, map: MapNumber) -> Route? {
+  claim (result is none) == (@planned is none)
+
   if @planned is not some(routes) { return none }
   routes.first_where(route => route.map == map) else Route { map, sales: [] }
 }
